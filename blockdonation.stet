@@ -1,0 +1,7 @@
+// Tracks a carrier's telephone numbers, and works out which thousand-blocks it may return to the
+// pool.
+
+pub module
+
+must be proved
+must not panic
