@@ -5,3 +5,121 @@ pub module
 
 must be proved
 must not panic
+
+import ./block as thousand { Block, Offset, block_size }
+
+// Every number of up to 18 digits fits in an Int.
+const number_limit = 1_000_000_000_000_000_000
+
+// A telephone number's digits, so 212-555-4321 is 212_555_4321.
+pub type Number = distinct Int where 0 <= it < number_limit
+
+// The digits that a block's numbers share, which are all but the last three. Block 212_555_4 runs
+// from 212-555-4000 to 212-555-4999.
+pub type BlockId = distinct Int where 0 <= it < number_limit / block_size
+
+// One of :assigned, :ported_out and :aging. A number can have several at once, or none.
+pub type Status = thousand.Status
+
+// The blocks that a carrier holds, and the statuses of their numbers.
+pub type Inventory { blocks: Map<BlockId, Block> }
+
+// The call was about a block that hasn't been added to the inventory, or a number in one.
+pub data NotHeld { block: BlockId }
+
+NotHeld is Shown {
+  fn text(self) -> Text { "block {@block} isn't in the inventory" }
+}
+
+pub fn block_of(number: Number) -> BlockId {
+  claim 1000 * Int(result) <= Int(number) < 1000 * Int(result) + 1000
+
+  BlockId(Int(number) / block_size)
+}
+
+fn offset_of(number: Number) -> Offset { Int(number) % block_size }
+
+pub fn Inventory.new() -> Inventory {
+  claim every id: BlockId { not result.holds(id) }
+
+  Inventory { blocks: Map() }
+}
+
+pub fn Inventory.holds(self, id: BlockId) -> Bool { @blocks.has(id) }
+
+// Adds a block with none of its numbers in use. A block that's already held keeps its records.
+pub fn Inventory.add_block(edit self, id: BlockId) {
+  claim every other: BlockId { @holds(other) == (other == id or (old self).holds(other)) }
+  claim every number: Number {
+    every status: Status { @has(number, status) == (old self).has(number, status) }
+  }
+
+  if not @holds(id) { @blocks[id] = Block.new() }
+}
+
+// Forgets a block and all of its records, as when it has gone back to the pool.
+pub fn Inventory.remove_block(edit self, id: BlockId) fails NotHeld {
+  claim fails == not (old self).holds(id)
+  claim every other: BlockId { @holds(other) == (other != id and (old self).holds(other)) }
+  claim every number: Number {
+    every status: Status {
+      @has(number, status) == (block_of(number) != id and (old self).has(number, status))
+    }
+  }
+
+  if @blocks.swap_remove(id) is none { fail NotHeld { block: id } }
+}
+
+// A number in a block that isn't held has no status.
+pub fn Inventory.has(self, number: Number, status: Status) -> Bool {
+  @blocks.get(block_of(number)) is some(block) and block.has(offset_of(number), status)
+}
+
+// Gives a number a status, and leaves its other statuses alone.
+pub fn Inventory.mark(edit self, number: Number, status: Status) fails NotHeld {
+  claim fails == not (old self).holds(block_of(number))
+  claim if succeeds {
+    @has(number, status) and differs_only_at(old self, self, number, status)
+  }
+
+  claim if fails { identical(self, old self) }
+
+  @set(number, status, true)
+}
+
+// Takes a status from a number, if it has it, and leaves its other statuses alone.
+pub fn Inventory.unmark(edit self, number: Number, status: Status) fails NotHeld {
+  claim fails == not (old self).holds(block_of(number))
+  claim if succeeds {
+    not @has(number, status) and differs_only_at(old self, self, number, status)
+  }
+
+  claim if fails { identical(self, old self) }
+
+  @set(number, status, false)
+}
+
+fn Inventory.set(edit self, number: Number, status: Status, is_set: Bool) {
+  id = block_of(number)
+
+  // Adding the block here could offer the pool a block that belongs to another carrier.
+  edit block = @blocks.get(id) else fail NotHeld { block: id }
+  block.set(offset_of(number), status, is_set)
+}
+
+// The claims above are written in terms of these definitions.
+
+// Both inventories hold the same blocks, and agree on all but this one status of this one number.
+pub spec fn differs_only_at(
+  before: Inventory,
+  after: Inventory,
+  number: Number,
+  status: Status,
+) -> Bool {
+  (every id: BlockId { after.holds(id) == before.holds(id) }) and every other: Number {
+    every other_status: Status {
+      other == number and other_status == status
+        or after.has(other, other_status) == before.has(other, other_status)
+    }
+  }
+}
