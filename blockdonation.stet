@@ -6,7 +6,12 @@ pub module
 must be proved
 must not panic
 
+part proofs/blockdonation
+
 import ./block as thousand { Block, Offset, block_size }
+
+// The most contaminating numbers that a donated block may have: ten percent of its thousand.
+pub const contamination_limit = block_size / 10
 
 // Every number of up to 18 digits fits in an Int.
 const number_limit = 1_000_000_000_000_000_000
@@ -23,6 +28,14 @@ pub type Status = thousand.Status
 
 // The blocks that a carrier holds, and the statuses of their numbers.
 pub type Inventory { blocks: Map<BlockId, Block> }
+
+// How one block stands against the rules for donation.
+pub data Assessment {
+  block: BlockId,
+  contamination: Int,  // How many numbers are assigned, ported out or both.
+  excess: Int,  // How many of those are over the limit, which is 0 if the block is within it.
+  aging: Int,  // How many numbers are in aging.
+}
 
 // The call was about a block that hasn't been added to the inventory, or a number in one.
 pub data NotHeld { block: BlockId }
@@ -107,7 +120,48 @@ fn Inventory.set(edit self, number: Number, status: Status, is_set: Bool) {
   block.set(offset_of(number), status, is_set)
 }
 
-// The claims above are written in terms of these definitions.
+pub fn Inventory.assess(self, id: BlockId) -> Assessment fails NotHeld {
+  claim fails == not @holds(id)
+  claim if succeeds { result.block == id and @is_described_by(result) }
+
+  block = @blocks.get(id) else fail NotHeld { block: id }
+  proof counts_agree(self, id, block)
+  contamination = block.contamination()
+  Assessment {
+    block: id,
+    contamination,
+    excess: max(contamination - contamination_limit, 0),
+    aging: block.aging_count(),
+  }
+}
+
+pub fn Assessment.is_eligible(self) -> Bool {
+  claim result == (@contamination <= 100 and @aging == 0)
+
+  @contamination <= contamination_limit and @aging == 0
+}
+
+// The claims above are written in terms of these definitions. They ask `has` about one number at a
+// time, and spell out the spec's figures, so that a slip in a constant can't change them too.
+
+pub spec fn Inventory.is_described_by(self, assessment: Assessment) -> Bool {
+  assessment.contamination == @contaminating_numbers(assessment.block)
+    and assessment.excess == max(assessment.contamination - 100, 0)
+    and assessment.aging == @aging_numbers(assessment.block)
+}
+
+pub spec fn Inventory.contaminating_numbers(self, id: BlockId) -> Int {
+  range_list(0, 1000)
+    .count(offset => @has_at(id, offset, :assigned) or @has_at(id, offset, :ported_out))
+}
+
+pub spec fn Inventory.aging_numbers(self, id: BlockId) -> Int {
+  range_list(0, 1000).count(offset => @has_at(id, offset, :aging))
+}
+
+pub spec fn Inventory.has_at(self, id: BlockId, offset: Int, status: Status) -> Bool {
+  0 <= offset < 1000 and @has(Number(1000 * Int(id) + offset), status)
+}
 
 // Both inventories hold the same blocks, and agree on all but this one status of this one number.
 pub spec fn differs_only_at(

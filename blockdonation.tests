@@ -64,3 +64,45 @@ test "the lowest and the highest number can be recorded" {
   inventory.mark(number, :ported_out)
   expect inventory.has(number, :ported_out)
 }
+
+// Marks `count` numbers in a row.
+fn Inventory.mark_run(edit self, first: Number, count: Int, status: Status) {
+  for n in 0..count { @mark(first + Number(n), status) }
+}
+
+test "a block may have 100 contaminating numbers, and no more" {
+  (count, excess) = each((0, 0), (99, 0), (100, 0), (101, 1), (130, 30), (1000, 900))
+  var inventory = inventory_of([212_555_4])
+  inventory.mark_run(212_555_4000, count, each(Status.assigned, Status.ported_out))
+
+  assessment = inventory.assess(212_555_4)
+  expect assessment == Assessment { block: 212_555_4, contamination: count, excess, aging: 0 }
+  expect assessment.is_eligible() == (excess == 0)
+}
+
+test "assigned and ported-out numbers share the limit, and their overlap counts once" {
+  var inventory = inventory_of([212_555_4])
+  inventory.mark_run(212_555_4050, 70, :assigned)
+  inventory.mark_run(212_555_4080, 70, :ported_out)
+  expect inventory.assess(212_555_4).contamination == 100
+  expect inventory.assess(212_555_4).is_eligible()
+
+  inventory.mark(212_555_4999, :ported_out)
+  expect not inventory.assess(212_555_4).is_eligible()
+}
+
+test "any one number in aging rules out its block, and no other" {
+  var inventory = inventory_of([212_555_3, 212_555_4, 212_555_5])
+  for number in Number(212_555_4000)..=Number(212_555_4999) {
+    inventory.mark(number, :aging)
+    assessment = inventory.assess(212_555_4)
+    expect assessment == Assessment { block: 212_555_4, contamination: 0, excess: 0, aging: 1 }
+    expect not assessment.is_eligible()
+    expect inventory.assess(212_555_3).is_eligible() and inventory.assess(212_555_5).is_eligible()
+
+    inventory.unmark(number, :aging)
+    expect inventory.assess(212_555_4).is_eligible()
+  }
+}
+
+expect Inventory.new().assess(212_555_4) fails NotHeld { block: 212_555_4 }
