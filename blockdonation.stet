@@ -37,6 +37,12 @@ pub data Assessment {
   aging: Int,  // How many numbers are in aging.
 }
 
+// Each block of an inventory is in one of these lists, which are in order of their block ids.
+pub data Plan {
+  offered: List<Assessment>,   // The blocks that may be returned.
+  withheld: List<Assessment>,  // The blocks that are over the limit, or have numbers in aging.
+}
+
 // The call was about a block that hasn't been added to the inventory, or a number in one.
 pub data NotHeld { block: BlockId }
 
@@ -124,7 +130,16 @@ pub fn Inventory.assess(self, id: BlockId) -> Assessment fails NotHeld {
   claim fails == not @holds(id)
   claim if succeeds { result.block == id and @is_described_by(result) }
 
-  block = @blocks.get(id) else fail NotHeld { block: id }
+  if not @holds(id) { fail NotHeld { block: id } }
+  @assess_held(id)
+}
+
+fn Inventory.assess_held(self, id: BlockId) -> Assessment {
+  proved require @holds(id)
+  claim result.block == id and @is_described_by(result)
+  claim if result.aging == 0 { @has_no_aging(id) } by { zero_means_no_aging(self, id) }
+
+  block = @blocks[id]
   proof counts_agree(self, id, block)
   contamination = block.contamination()
   Assessment {
@@ -139,6 +154,55 @@ pub fn Assessment.is_eligible(self) -> Bool {
   claim result == (@contamination <= 100 and @aging == 0)
 
   @contamination <= contamination_limit and @aging == 0
+}
+
+// Sorts every block into those that may be returned and those that may not. The plan is a snapshot,
+// so make a new one after the inventory changes.
+pub fn Inventory.plan(self) -> Plan {
+  // No block is offered that the pool mustn't get.
+  claim every offer in result.offered {
+    @holds(offer.block) and @contaminating_numbers(offer.block) <= 100
+  }
+
+  claim every offer in result.offered { @has_no_aging(offer.block) }
+
+  // No block is withheld without a reason, and none is left out.
+  claim every kept in result.withheld {
+    @holds(kept.block)
+      and (@contaminating_numbers(kept.block) > 100 or @aging_numbers(kept.block) > 0)
+  }
+
+  claim every id: BlockId {
+    if @holds(id) { lists(result.offered, id) or lists(result.withheld, id) }
+  }
+
+  // The counts are exact, and no block is listed twice.
+  claim every offer in result.offered { @is_described_by(offer) }
+  claim every kept in result.withheld { @is_described_by(kept) }
+  claim is_ascending(result.offered) and is_ascending(result.withheld)
+
+  ids = @blocks.keys().sorted()
+  prove every i in 0..ids.size {
+    every j in 0..i { ids[j] < ids[i] }
+  }
+
+  var offered = List<Assessment>(), withheld = List<Assessment>()
+  for at, id in ids {
+    invariant every done in ids[..at] { lists(offered, done) or lists(withheld, done) }
+    invariant is_ascending(offered) and is_ascending(withheld)
+    invariant if at < ids.size {
+      every listed in offered { listed.block < ids[at] }
+    }
+
+    invariant if at < ids.size {
+      every listed in withheld { listed.block < ids[at] }
+    }
+
+    assessment = @assess_held(id)
+    if assessment.is_eligible() { offered.push(assessment) } else { withheld.push(assessment) }
+  }
+
+  Plan { offered, withheld }
 }
 
 // The claims above are written in terms of these definitions. They ask `has` about one number at a
@@ -159,6 +223,12 @@ pub spec fn Inventory.aging_numbers(self, id: BlockId) -> Int {
   range_list(0, 1000).count(offset => @has_at(id, offset, :aging))
 }
 
+pub spec fn Inventory.has_no_aging(self, id: BlockId) -> Bool {
+  every number: Number {
+    if block_of(number) == id { not @has(number, :aging) }
+  }
+}
+
 pub spec fn Inventory.has_at(self, id: BlockId, offset: Int, status: Status) -> Bool {
   0 <= offset < 1000 and @has(Number(1000 * Int(id) + offset), status)
 }
@@ -176,4 +246,12 @@ pub spec fn differs_only_at(
         or after.has(other, other_status) == before.has(other, other_status)
     }
   }
+}
+
+pub spec fn is_ascending(assessments: [Assessment]) -> Bool {
+  every i in 1..assessments.size { assessments[i - 1].block < assessments[i].block }
+}
+
+pub spec fn lists(assessments: [Assessment], id: BlockId) -> Bool {
+  any assessment in assessments { assessment.block == id }
 }

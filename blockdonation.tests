@@ -106,3 +106,25 @@ test "any one number in aging rules out its block, and no other" {
 }
 
 expect Inventory.new().assess(212_555_4) fails NotHeld { block: 212_555_4 }
+
+expect Inventory.new().plan() == Plan { offered: [], withheld: [] }
+
+test "a plan lists every block in order, with what stands in its way" {
+  var inventory = inventory_of([212_555_7, 212_555_3, 212_555_6, 212_555_4, 212_555_5])
+  inventory.mark_run(212_555_3000, 100, :assigned)
+  inventory.mark_run(212_555_4000, 130, :assigned)
+  inventory.mark_run(212_555_5000, 2, :aging)
+  inventory.mark_run(212_555_6000, 101, :ported_out)
+  inventory.mark(212_555_6000, :aging)
+
+  plan = inventory.plan()
+  expect plan.offered == [
+    Assessment { block: 212_555_3, contamination: 100, excess: 0, aging: 0 },
+    Assessment { block: 212_555_7, contamination: 0, excess: 0, aging: 0 },
+  ]
+  expect plan.withheld == [
+    Assessment { block: 212_555_4, contamination: 130, excess: 30, aging: 0 },
+    Assessment { block: 212_555_5, contamination: 0, excess: 0, aging: 2 },
+    Assessment { block: 212_555_6, contamination: 101, excess: 1, aging: 1 },
+  ]
+}

@@ -13,3 +13,23 @@ proof fn counts_agree(inventory: Inventory, id: BlockId, block: Block) {
     }
   }
 }
+
+proof fn aging_is_counted(inventory: Inventory, number: Number) {
+  require inventory.has(number, :aging)
+  claim inventory.aging_numbers(block_of(number)) > 0
+
+  id = block_of(number)
+  offsets = range_list(0, 1000)
+  prove inventory.has_at(id, offsets[offset_of(number)], :aging)
+  count_range(offsets, offset => inventory.has_at(id, offset, :aging))
+}
+
+proof fn zero_means_no_aging(inventory: Inventory, id: BlockId) {
+  claim if inventory.aging_numbers(id) == 0 { inventory.has_no_aging(id) }
+
+  prove every number: Number {
+    if inventory.has(number, :aging) { inventory.aging_numbers(block_of(number)) > 0 }
+  } by {
+    if inventory.has(number, :aging) { aging_is_counted(inventory, number) }
+  }
+}
