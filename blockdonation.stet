@@ -60,6 +60,9 @@ fn offset_of(number: Number) -> Offset { Int(number) % block_size }
 
 pub fn Inventory.new() -> Inventory {
   claim every id: BlockId { not result.holds(id) }
+  claim every number: Number {
+    every status: Status { not result.has(number, status) }
+  }
 
   Inventory { blocks: Map() }
 }
