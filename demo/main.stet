@@ -1,0 +1,40 @@
+// Plans a small carrier's donation, and returns the blocks that qualify.
+
+import blockdonation { Inventory, Number, Status }
+
+fn mark_all(edit inventory: Inventory, first: Number, last: Number, status: Status) {
+  for number in first..=last { inventory.mark(number, status) }
+}
+
+fn main() {
+  var inventory = Inventory.new()
+
+  // Nothing is in use here.
+  inventory.add_block(212_555_1)
+
+  // Twenty numbers are both assigned and ported out, so this block is just within the limit.
+  inventory.add_block(212_555_2)
+  mark_all(edit inventory, 212_555_2000, 212_555_2079, :assigned)
+  mark_all(edit inventory, 212_555_2060, 212_555_2099, :ported_out)
+
+  // This one is too busy.
+  inventory.add_block(212_555_3)
+  mark_all(edit inventory, 212_555_3500, 212_555_3629, :assigned)
+
+  // This one's only customer has left, and the number has to age before it can be used again.
+  inventory.add_block(212_555_4)
+  inventory.mark(212_555_4321, :assigned)
+  inventory.mark(212_555_4321, :aging)
+  inventory.unmark(212_555_4321, :assigned)
+
+  plan = inventory.plan()
+  for offer in plan.offered {
+    Console.print("return {offer.block}: contamination {offer.contamination}")
+    inventory.remove_block(offer.block)
+  }
+
+  for kept in plan.withheld {
+    obstacles = "{kept.excess} over the limit, {kept.aging} in aging"
+    Console.print("keep   {kept.block}: contamination {kept.contamination}, {obstacles}")
+  }
+}
