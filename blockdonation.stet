@@ -185,14 +185,9 @@ pub fn Inventory.plan(self) -> Plan {
   claim is_ascending(result.offered) and is_ascending(result.withheld)
 
   ids = @blocks.keys().sorted()
-  prove every i in 0..ids.size {
-    every j in 0..i { ids[j] < ids[i] }
-  }
-
   var offered = List<Assessment>(), withheld = List<Assessment>()
   for at, id in ids {
     invariant every done in ids[..at] { lists(offered, done) or lists(withheld, done) }
-    invariant is_ascending(offered) and is_ascending(withheld)
     invariant if at < ids.size {
       every listed in offered { listed.block < ids[at] }
     }

@@ -24,12 +24,5 @@ proof fn aging_adds_up(block: Block, slices: Int) {
     == block.aging_below(slices * slice_size)
 
   if slices == 0 { return }
-  last = slices - 1
-  start = last * slice_size
-  bitmap = block.slices[last].aging
-  aging_adds_up(block, last)
-  prove every n in 0..=slice_size {
-    block.aging_below(start + n)
-      == block.aging_below(start) + range_list(0, n).count(position => bitmap.has(position))
-  }
+  aging_adds_up(block, slices - 1)
 }

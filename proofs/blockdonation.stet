@@ -21,7 +21,6 @@ proof fn aging_is_counted(inventory: Inventory, number: Number) {
   id = block_of(number)
   offsets = range_list(0, 1000)
   prove inventory.has_at(id, offsets[offset_of(number)], :aging)
-  count_range(offsets, offset => inventory.has_at(id, offset, :aging))
 }
 
 proof fn zero_means_no_aging(inventory: Inventory, id: BlockId) {
