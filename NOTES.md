@@ -12,3 +12,8 @@
 4. Every block that I may return is offered, once, and no block that I don't hold is.
 5. For every other block that I hold, I'm told exactly how many numbers are over the limit, and how many are in aging.
 6. Recording one number or block never changes what's recorded about another.
+
+## Other rules
+- Aging has no clock. A number stays in aging until the caller unmarks it, and unmarking an assigned number doesn't start it.
+- A plan is a snapshot. It doesn't follow later changes, and making one removes no block.
+- A plan offers every block that qualifies, even if that would leave the carrier with none.

@@ -129,6 +129,7 @@ fn Inventory.set(edit self, number: Number, status: Status, is_set: Bool) {
   block.set(offset_of(number), status, is_set)
 }
 
+// Counts one block's contamination, and what stands in the way of returning it.
 pub fn Inventory.assess(self, id: BlockId) -> Assessment fails NotHeld {
   claim fails == not @holds(id)
   claim if succeeds { result.block == id and @is_described_by(result) }
@@ -153,14 +154,15 @@ fn Inventory.assess_held(self, id: BlockId) -> Assessment {
   }
 }
 
+// Whether the block may be returned to the pool.
 pub fn Assessment.is_eligible(self) -> Bool {
   claim result == (@contamination <= 100 and @aging == 0)
 
   @contamination <= contamination_limit and @aging == 0
 }
 
-// Sorts every block into those that may be returned and those that may not. The plan is a snapshot,
-// so make a new one after the inventory changes.
+// Divides the blocks into those that may be returned and those that may not. The plan is a
+// snapshot, so make a new one after the inventory changes.
 pub fn Inventory.plan(self) -> Plan {
   // No block is offered that the pool mustn't get.
   claim every offer in result.offered {
