@@ -7,6 +7,10 @@ fn inventory_of(ids: [BlockId]) -> Inventory {
 expect block_of(212_555_3999) == 212_555_3
 expect block_of(212_555_4000) == 212_555_4
 expect Number.of(-1) is none and BlockId.of(-1) is none
+expect Number.of(999_999_999_999_999_999) is not none
+expect Number.of(1_000_000_000_000_000_000) is none
+expect BlockId.of(999_999_999_999_999) is not none
+expect BlockId.of(1_000_000_000_000_000) is none
 expect "{NotHeld { block: 212_555_4 }}" == "block 2125554 isn't in the inventory"
 
 test "a number's statuses are recorded separately" {
