@@ -82,6 +82,7 @@ pub fn Inventory.add_block(edit self, id: BlockId) {
 // Forgets a block and all of its records, as when it has gone back to the pool.
 pub fn Inventory.remove_block(edit self, id: BlockId) fails NotHeld {
   claim fails == not (old self).holds(id)
+  claim if fails NotHeld { block } { block == id }
   claim every other: BlockId { @holds(other) == (other != id and (old self).holds(other)) }
   claim every number: Number {
     every status: Status {
@@ -100,6 +101,7 @@ pub fn Inventory.has(self, number: Number, status: Status) -> Bool {
 // Gives a number a status, and leaves its other statuses alone.
 pub fn Inventory.mark(edit self, number: Number, status: Status) fails NotHeld {
   claim fails == not (old self).holds(block_of(number))
+  claim if fails NotHeld { block } { block == block_of(number) }
   claim if succeeds {
     @has(number, status) and differs_only_at(old self, self, number, status)
   }
@@ -112,6 +114,7 @@ pub fn Inventory.mark(edit self, number: Number, status: Status) fails NotHeld {
 // Takes a status from a number, if it has it, and leaves its other statuses alone.
 pub fn Inventory.unmark(edit self, number: Number, status: Status) fails NotHeld {
   claim fails == not (old self).holds(block_of(number))
+  claim if fails NotHeld { block } { block == block_of(number) }
   claim if succeeds {
     not @has(number, status) and differs_only_at(old self, self, number, status)
   }
@@ -132,6 +135,7 @@ fn Inventory.set(edit self, number: Number, status: Status, is_set: Bool) {
 // Counts one block's contamination, and what stands in the way of returning it.
 pub fn Inventory.assess(self, id: BlockId) -> Assessment fails NotHeld {
   claim fails == not @holds(id)
+  claim if fails NotHeld { block } { block == id }
   claim if succeeds { result.block == id and @is_described_by(result) }
 
   if not @holds(id) { fail NotHeld { block: id } }

@@ -45,6 +45,24 @@ test "a block that isn't held is refused, and stays out of the inventory" {
   expect inventory == inventory_of([212_555_4])
 }
 
+test "a refusal names its block in full, however short or long the id is" {
+  (number, id, message) = each(
+    (Number(999), BlockId(0), "block 0 isn't in the inventory"),
+    (Number(1_212_555_4321), BlockId(1_212_555_4), "block 12125554 isn't in the inventory"),
+    (
+      Number(999_999_999_999_999_999),
+      BlockId(999_999_999_999_999),
+      "block 999999999999999 isn't in the inventory",
+    ),
+  )
+  var inventory = inventory_of([212_555_4])
+  expect inventory.mark(number, :assigned) fails NotHeld { block: id }
+  expect inventory.unmark(number, :assigned) fails NotHeld { block: id }
+  expect inventory.assess(id) fails NotHeld { block: id }
+  expect inventory.remove_block(id) fails NotHeld { block: id }
+  expect "{NotHeld { block: id }}" == message
+}
+
 test "adding a block again keeps its records" {
   var inventory = inventory_of([212_555_4])
   inventory.mark(212_555_4321, :aging)
