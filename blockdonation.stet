@@ -91,11 +91,15 @@ pub fn Inventory.remove_block(edit self, id: BlockId) fails NotHeld {
     }
   }
 
+  claim if fails { identical(self, old self) }
+
   if @blocks.swap_remove(id) is none { fail NotHeld { block: id } }
 }
 
 // A number in a block that isn't held has no status.
 pub fn Inventory.has(self, number: Number, status: Status) -> Bool {
+  claim if result { @holds(block_of(number)) }
+
   @blocks.get(block_of(number)) is some(block) and block.has(offset_of(number), status)
 }
 
