@@ -1,7 +1,7 @@
 // Rules that no single function of the package is responsible for. This file is only here for its
 // proofs, and the package's users can't import it.
 
-import ./blockdonation { BlockId, Inventory, Number, Status }
+import ./blockdonation { BlockId, Inventory, Number, Status, lists }
 
 // The figures are spelled out, so that a slip in the package's limit can't change them too.
 
@@ -30,4 +30,23 @@ pub fn remove_then_add(edit inventory: Inventory, id: BlockId) {
 
   if inventory.holds(id) { inventory.remove_block(id) }
   inventory.add_block(id)
+}
+
+// The claims on `plan` start from what it lists. These start from a block, as a planner would.
+pub proof fn a_block_is_offered_exactly_when_it_qualifies(inventory: Inventory, id: BlockId) {
+  spec qualifies = inventory.contaminating_numbers(id) <= 100 and inventory.aging_numbers(id) == 0
+
+  claim lists(inventory.plan().offered, id) == (inventory.holds(id) and qualifies)
+  claim lists(inventory.plan().withheld, id) == (inventory.holds(id) and not qualifies)
+}
+
+// A planner who checks one block gets the same answer as one who reads the whole plan.
+pub proof fn assess_agrees_with_the_plan(inventory: Inventory, id: BlockId) {
+  claim if inventory.assess(id) returns assessment {
+    if assessment.is_eligible() {
+      inventory.plan().offered.has(assessment)
+    } else {
+      inventory.plan().withheld.has(assessment)
+    }
+  }
 }
