@@ -12,6 +12,8 @@
 4. Every block that I may return is offered, once, and no block that I don't hold is.
 5. For every other block that I hold, I'm told exactly how many numbers are over the limit, and how many are in aging.
 6. Recording one number or block never changes what's recorded about another.
+7. A call that's refused changes nothing, and tells me which block I don't hold.
+8. Every number of up to 18 digits can be recorded, and no longer or negative one.
 
 ## Other rules
 - Aging has no clock. A number stays in aging until the caller unmarks it, and unmarking an assigned number doesn't start it.

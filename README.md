@@ -34,7 +34,7 @@ That prints:
 [demo/main.stet](demo/main.stet) is a longer program to start from.
 
 ## Calls
-A `Number` is a telephone number's digits, and a `BlockId` is all but the last three of them. `block_of(number)` gives a number's block. To check an Int from outside, use `Number.of(n)` or `BlockId.of(n)`, which return none if it's negative or too long (a number has up to 18 digits). Write all of an inventory's numbers the same way, with or without a country code.
+A `Number` is a telephone number's digits, and a `BlockId` is all but the last three of them. `block_of(number)` gives a number's block. To check an Int from outside, use `Number.of(n)` or `BlockId.of(n)`, which return none if it's negative or too long (a number has up to 18 digits, and a block id up to 15). Write all of an inventory's numbers the same way, with or without a country code.
 
 | Method of `Inventory` | What it does |
 |-|-|
@@ -48,15 +48,30 @@ A `Number` is a telephone number's digits, and a `BlockId` is all but the last t
 
 An `Assessment` has the `block`, its `contamination`, the `excess` of that over 100, how many numbers are in `aging`, and `is_eligible()`.
 
-`remove_block`, `mark`, `unmark` and `assess` fail with `NotHeld` if the block isn't in the inventory. A newly added block counts as unused, so mark its numbers before you plan. Everything is kept in memory, at about 500 bytes a block.
+`remove_block`, `mark`, `unmark` and `assess` fail with `NotHeld` if the block isn't in the inventory, and its field `block` says which. A newly added block counts as unused, so mark its numbers before you plan. Everything is kept in memory, at about 500 bytes a block.
 
 ## What's proved
 These hold for every inventory:
 - An offered block is one that the carrier holds. At most 100 of its numbers are assigned or ported out, and none is in aging.
-- Every block that's held is listed exactly once, in order. A block is only withheld if it's over the limit or has a number in aging.
+- Every block that's held is listed exactly once, in order, and no other block is. It's offered if it qualifies, and withheld if it doesn't.
 - A contamination count is exactly how many of the block's thousand numbers are assigned or ported out, counting a number once if it's both. The excess and the aging count are exact too.
-- Marking or unmarking changes that one status of that one number, and nothing else. It's refused exactly when the block isn't held, and then changes nothing.
-- A new block has no records, and adding or removing a block leaves the others as they were.
-- No call of the package panics.
+- `assess` gives the same `Assessment` as the plan, and `is_eligible()` is true of it exactly when the plan offers the block.
+- Marking or unmarking changes that one status of that one number, and nothing else.
+- A new block has no records, even if it was held before. Adding a block again keeps its records, and adding or removing one leaves the others as they were.
+- `remove_block`, `mark`, `unmark` and `assess` are refused exactly when the block isn't held. The `NotHeld` names the block that was asked about, or that the number is in, and nothing changes.
+- `Number.of` accepts exactly 0 to 999,999,999,999,999,999, and `BlockId.of` exactly 0 to 999,999,999,999,999. `block_of` drops a number's last three digits.
+- Every call of the package ends, and none panics.
 
-The tests also compare the package with a plain model, and check the plan for 200,000 blocks. The wording of `NotHeld` and the demo are only tested. Nothing checks that a number was really issued, or that the inventory matches the carrier's own records.
+The claims are at the top of each function, and in [proved.stet](proved.stet).
+
+### Where the proofs stop
+They're about what you've recorded. Nothing checks that a number was really issued, that the inventory matches the carrier's own records, or that all of its numbers are written the same way. They don't cover running out of memory or how long a call takes, and they assume the claims of Stet's standard library.
+
+### Checked at run time
+If your own code converts an Int with `Number(n)` or `BlockId(n)`, one that's out of range panics there, before it reaches the package. Use `of` for input.
+
+### Only tested
+- The wording of `NotHeld`, and the demo.
+- The example above, which test/readme.sh takes from this page and runs in a project of its own.
+
+The tests also compare each method with a plain model, for the lowest block ids, the highest and some with a country code, and check the plan for 200,000 blocks. No test checks how much memory a block takes.
