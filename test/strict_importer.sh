@@ -1,6 +1,7 @@
 #!/bin/sh
-# Releases a program that says `must not panic` and calls the package. Such a program has to show
-# for itself that no call panics, so the package's own proof of that isn't enough.
+# Releases a program that says `must not panic` and makes every public call, with any arguments.
+# Such a program has to show for itself that no call panics. The package's own `must not panic`
+# isn't enough for that, since it also accepts a guard that only the package's claims rule out.
 set -eu
 
 package=$PWD
@@ -13,14 +14,38 @@ grep '^stet ' "$package/package.stet" > package.stet
 cat > src/main.stet <<'STET'
 must not panic
 
-import telecom/blockdonation { Inventory }
+import telecom/blockdonation { BlockId, Inventory, Number, Status, block_of }
+
+fn call_everything(edit inventory: Inventory, id: BlockId, number: Number, status: Status) {
+  inventory.add_block(block_of(number))
+  inventory.mark(number, status)
+  inventory.unmark(number, status)
+  Console.print("{inventory.holds(id)} {inventory.has(number, status)}")
+  Console.print("{inventory.assess(id).is_eligible()} {inventory.plan().offered.size}")
+  inventory.remove_block(id)
+}
 
 fn main() {
   var inventory = Inventory.new()
-  inventory.add_block(212_555_4)
-  Console.print("{inventory.assess(212_555_4).excess} {inventory.plan().offered.size}")
+  for arg in Env.args() {
+    n = arg.to_int() else continue
+    id = BlockId.of(n) else continue
+    number = Number.of(n) else continue
+    for status in Status.all {
+      call_everything(edit inventory, id, number, status) catch e { Log.line("{e}") }
+    }
+  }
 }
 STET
+
+# A public function that's added later has to be called above too.
+names=$(sed -nE 's/^pub fn ([[:alnum:]_]+\.)?([[:alnum:]_]+).*/\2/p' "$package/blockdonation.stet")
+for name in $names; do
+  if ! grep -q "[.( ]$name(" src/main.stet; then
+    echo "the program in $0 doesn't call $name" >&2
+    exit 1
+  fi
+done
 
 stet add "$package" telecom/blockdonation
 stet release
