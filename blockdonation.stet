@@ -143,24 +143,19 @@ pub fn Inventory.assess(self, id: BlockId) -> Assessment fails NotHeld {
   claim if fails NotHeld { block } { block == id }
   claim if succeeds { result.block == id and @is_described_by(result) }
 
-  if not @holds(id) { fail NotHeld { block: id } }
-  @assess_held(id)
+  block = @blocks.get(id) else fail NotHeld { block: id }
+  @assess_held(id, block)
 }
 
-fn Inventory.assess_held(self, id: BlockId) -> Assessment {
-  proved require @holds(id)
+fn Inventory.assess_held(self, id: BlockId, block: Block) -> Assessment {
+  proved require @blocks.get(id) == block
   claim result.block == id and @is_described_by(result)
   claim if result.aging == 0 { @has_no_aging(id) } by { zero_means_no_aging(self, id) }
 
-  block = @blocks[id]
   proof counts_agree(self, id, block)
   contamination = block.contamination()
-  Assessment {
-    block: id,
-    contamination,
-    excess: max(contamination - contamination_limit, 0),
-    aging: block.aging_count(),
-  }
+  excess = if contamination > contamination_limit { contamination - contamination_limit } else { 0 }
+  Assessment { block: id, contamination, excess, aging: block.aging_count() }
 }
 
 // Whether the block may be returned to the pool.
@@ -195,22 +190,20 @@ pub fn Inventory.plan(self) -> Plan {
   claim every kept in result.withheld { @is_described_by(kept) }
   claim is_ascending(result.offered) and is_ascending(result.withheld)
 
-  ids = @blocks.keys().sorted()
   var offered = List<Assessment>(), withheld = List<Assessment>()
-  for at, id in ids {
-    invariant every done in ids[..at] { lists(offered, done) or lists(withheld, done) }
-    invariant if at < ids.size {
-      every listed in offered { listed.block < ids[at] }
+  for id, block in @blocks {
+    invariant every done: BlockId {
+      (lists(offered, done) or lists(withheld, done)) == (@holds(done) and not _rest.has(done))
     }
 
-    invariant if at < ids.size {
-      every listed in withheld { listed.block < ids[at] }
-    }
+    invariant offered.all_distinct(it => it.block) and withheld.all_distinct(it => it.block)
 
-    assessment = @assess_held(id)
+    assessment = @assess_held(id, block)
     if assessment.is_eligible() { offered.push(assessment) } else { withheld.push(assessment) }
   }
 
+  offered.sort_by(it => it.block)
+  withheld.sort_by(it => it.block)
   Plan { offered, withheld }
 }
 
