@@ -46,7 +46,7 @@ A `Number` is a telephone number's digits, and a `BlockId` is all but the last t
 | `assess(id)` | Returns one block's `Assessment`. |
 | `plan()` | Returns every block's `Assessment`, in the lists `offered` and `withheld`, each in order of block id. |
 
-An `Assessment` has the `block`, its `contamination`, the `excess` of that over 100, how many numbers are in `aging`, and `is_eligible()`.
+An `Assessment` has the `block`, its `contamination`, the `excess` of that over `contamination_limit` (100), how many numbers are in `aging`, and `is_eligible()`.
 
 `remove_block`, `mark`, `unmark` and `assess` fail with `NotHeld` if the block isn't in the inventory, and its field `block` says which. A newly added block counts as unused, so mark its numbers before you plan. Everything is kept in memory, at about 500 bytes a block.
 

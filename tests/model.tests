@@ -1,7 +1,11 @@
 // Compares the package with a plain model that's written from the spec, and has no bitmaps.
 // It sees only what the package's users do, so it also checks that each call is public.
 
-import blockdonation { Assessment, BlockId, Inventory, NotHeld, Number, Plan, Status, block_of }
+import blockdonation {
+  Assessment, BlockId, Inventory, NotHeld, Number, Plan, Status, block_of, contamination_limit,
+}
+
+expect contamination_limit == 100
 
 // With only three blocks, steps often meet in the same one. They're counted from `Model.first`.
 type SmallId = Int where 0 <= it < 3
