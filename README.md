@@ -34,7 +34,7 @@ That prints:
 [demo/main.stet](demo/main.stet) is a longer program to start from.
 
 ## Calls
-A `Number` is a telephone number's digits, and a `BlockId` is all but the last three of them. `block_of(number)` gives a number's block. To check an Int from outside, use `Number.of(n)` or `BlockId.of(n)`, which return none if it's negative or too long (a number has up to 18 digits, and a block id up to 15). Write all of an inventory's numbers the same way, with or without a country code.
+A `Number` is a telephone number's digits, and a `BlockId` is all but the last three of them. `block_of(number)` gives a number's block. To check an Int from outside, use `Number.of(n)` or `BlockId.of(n)`, which return none if it's negative or too long (a number has up to 18 digits, and a block id up to 15). Write all of an inventory's numbers the same way, with or without a country code, since a block that's added both ways counts as two, and the unmarked one is offered. Leading zeros aren't kept.
 
 | Method of `Inventory` | What it does |
 |-|-|
@@ -48,7 +48,7 @@ A `Number` is a telephone number's digits, and a `BlockId` is all but the last t
 
 An `Assessment` has the `block`, its `contamination`, the `excess` of that over `contamination_limit` (100), how many numbers are in `aging`, and `is_eligible()`.
 
-`remove_block`, `mark`, `unmark` and `assess` fail with `NotHeld` if the block isn't in the inventory, and its field `block` says which. A newly added block counts as unused, so mark its numbers before you plan. Everything is kept in memory, at about 500 bytes a block.
+`remove_block`, `mark`, `unmark` and `assess` fail with `NotHeld` if the block isn't in the inventory, and its field `block` says which. A newly added block counts as unused, so mark its numbers before you plan. A plan doesn't follow later changes, so make a new one, or call `assess`, just before you return a block. Everything is kept in memory, at about 500 bytes a block.
 
 ## What's proved
 These hold for every inventory:
@@ -68,10 +68,12 @@ The claims are at the top of each function, and in [proved.stet](proved.stet).
 They're about what you've recorded. Nothing checks that a number was really issued, that the inventory matches the carrier's own records, or that all of its numbers are written the same way. They don't cover running out of memory or how long a call takes, and they assume the claims of Stet's standard library.
 
 ### Checked at run time
-If your own code converts an Int with `Number(n)` or `BlockId(n)`, one that's out of range panics there, before it reaches the package. Use `of` for input.
+If your own code converts an Int with `Number(n)` or `BlockId(n)`, one that's out of range panics there, before it reaches the package. So does a sum or a difference that's out of range, when you pass it. Use `of` for input.
 
 ### Only tested
 - The wording of `NotHeld`, and the demo.
 - The example above, which test/readme.sh takes from this page and runs in a project of its own.
+- That a program with `must not panic` can make every call and still be released (test/strict_importer.sh).
+- That passing a `Number` for a `BlockId`, or the reverse, doesn't compile (test/mixed_up_ids.sh). A literal can be either.
 
 The tests also compare each method with a plain model, for the lowest block ids, the highest and some with a country code, and check the plan for 200,000 blocks. No test checks how much memory a block takes.
