@@ -7,7 +7,7 @@ must be proved
 must not panic
 must terminate
 
-part proofs/blockdonation
+part centers, proofs/blockdonation
 
 import ./block as thousand { Block, Offset, block_size }
 
@@ -27,8 +27,11 @@ pub type BlockId = distinct Int where 0 <= it < number_limit / block_size
 // One of :assigned, :ported_out and :aging. A number can have several at once, or none.
 pub type Status = thousand.Status
 
-// The blocks that a carrier holds, and the statuses of their numbers.
-pub type Inventory { blocks: Map<BlockId, Block> }
+// The blocks that a carrier holds, their rate centers, and the statuses of their numbers.
+pub type Inventory { blocks: Map<BlockId, Holding> }
+
+// What's recorded about a block that the carrier holds.
+type Holding { block: Block, center: Text? = none }
 
 // How one block stands against the rules for donation.
 pub data Assessment {
@@ -70,14 +73,15 @@ pub fn Inventory.new() -> Inventory {
 
 pub fn Inventory.holds(self, id: BlockId) -> Bool { @blocks.has(id) }
 
-// Adds a block with none of its numbers in use. A block that's already held keeps its records.
+// Adds a block with no center, and none of its numbers in use. A block that's already held keeps
+// its center and its records.
 pub fn Inventory.add_block(edit self, id: BlockId) {
   claim every other: BlockId { @holds(other) == (other == id or (old self).holds(other)) }
   claim every number: Number {
     every status: Status { @has(number, status) == (old self).has(number, status) }
   }
 
-  if not @holds(id) { @blocks[id] = Block.new() }
+  if not @holds(id) { @blocks[id] = Holding { block: Block.new() } }
 }
 
 // Forgets a block and all of its records, as when it has gone back to the pool.
@@ -100,7 +104,7 @@ pub fn Inventory.remove_block(edit self, id: BlockId) fails NotHeld {
 pub fn Inventory.has(self, number: Number, status: Status) -> Bool {
   claim if result { @holds(block_of(number)) }
 
-  @blocks.get(block_of(number)) is some(block) and block.has(offset_of(number), status)
+  @blocks.get(block_of(number)) is some(holding) and holding.block.has(offset_of(number), status)
 }
 
 // Gives a number a status, and leaves its other statuses alone.
@@ -133,8 +137,8 @@ fn Inventory.set(edit self, number: Number, status: Status, is_set: Bool) {
   id = block_of(number)
 
   // Adding the block here could offer the pool a block that belongs to another carrier.
-  edit block = @blocks.get(id) else fail NotHeld { block: id }
-  block.set(offset_of(number), status, is_set)
+  edit holding = @blocks.get(id) else fail NotHeld { block: id }
+  holding.block.set(offset_of(number), status, is_set)
 }
 
 // Counts one block's contamination, and what stands in the way of returning it.
@@ -143,12 +147,12 @@ pub fn Inventory.assess(self, id: BlockId) -> Assessment fails NotHeld {
   claim if fails NotHeld { block } { block == id }
   claim if succeeds { result.block == id and @is_described_by(result) }
 
-  block = @blocks.get(id) else fail NotHeld { block: id }
-  @assess_held(id, block)
+  holding = @blocks.get(id) else fail NotHeld { block: id }
+  @assess_held(id, holding.block)
 }
 
 fn Inventory.assess_held(self, id: BlockId, block: Block) -> Assessment {
-  proved require @blocks.get(id) == block
+  proved require @blocks.get(id)?.block == block
   claim result.block == id and @is_described_by(result)
   claim if result.aging == 0 { @has_no_aging(id) } by { zero_means_no_aging(self, id) }
 
@@ -191,14 +195,14 @@ pub fn Inventory.plan(self) -> Plan {
   claim is_ascending(result.offered) and is_ascending(result.withheld)
 
   var offered = List<Assessment>(), withheld = List<Assessment>()
-  for id, block in @blocks {
+  for id, holding in @blocks {
     invariant every done: BlockId {
       (lists(offered, done) or lists(withheld, done)) == (@holds(done) and not _rest.has(done))
     }
 
     invariant offered.all_distinct(it => it.block) and withheld.all_distinct(it => it.block)
 
-    assessment = @assess_held(id, block)
+    assessment = @assess_held(id, holding.block)
     if assessment.is_eligible() { offered.push(assessment) } else { withheld.push(assessment) }
   }
 

@@ -3,7 +3,7 @@
 part of blockdonation
 
 proof fn counts_agree(inventory: Inventory, id: BlockId, block: Block) {
-  require inventory.blocks.get(id) == block
+  require inventory.blocks.get(id)?.block == block
   claim inventory.contaminating_numbers(id) == block.contaminating_below(block_size)
   claim inventory.aging_numbers(id) == block.aging_below(block_size)
 

@@ -25,6 +25,12 @@ fn call_everything(edit inventory: Inventory, id: BlockId, number: Number, statu
   inventory.remove_block(id)
 }
 
+fn call_for_center(edit inventory: Inventory, id: BlockId, center: Str) {
+  inventory.add_block(id)
+  inventory.set_center(id, center)
+  Console.print(inventory.center_of(id) else "no center")
+}
+
 fn main() {
   var inventory = Inventory.new()
   for arg in Env.args() {
@@ -34,12 +40,19 @@ fn main() {
     for status in Status.all {
       call_everything(edit inventory, id, number, status) catch e { Log.line("{e}") }
     }
+
+    center = Env.get("CENTER") else continue
+    call_for_center(edit inventory, id, center) catch e { Log.line("{e}") }
   }
 }
 STET
 
 # A public function that's added later has to be called above too.
-names=$(sed -nE 's/^pub fn ([[:alnum:]_]+\.)?([[:alnum:]_]+).*/\2/p' "$package/blockdonation.stet")
+names=$(
+  cd "$package"
+  sed -nE 's/^pub fn ([[:alnum:]_]+\.)?([[:alnum:]_]+).*/\2/p' \
+    blockdonation.stet $(grep -l '^part of blockdonation$' ./*.stet)
+)
 for name in $names; do
   if ! grep -q "[.( ]$name(" src/main.stet; then
     echo "the program in $0 doesn't call $name" >&2

@@ -1,0 +1,22 @@
+// The inventories that several tests start from.
+
+import blockdonation { BlockId, Inventory, Number, Status }
+
+// Gives a status to `count` of a block's numbers, from the one that ends in `first`.
+pub fn mark_run(edit inventory: Inventory, id: BlockId, first: Int, count: Int, status: Status) {
+  for offset in first..first + count { inventory.mark(Number(Int(id) * 1000 + offset), status) }
+}
+
+// Adds a block to a center, with its lowest numbers assigned.
+pub fn add_to(edit inventory: Inventory, center: Str, id: BlockId, assigned: Int) {
+  inventory.add_block(id)
+  inventory.set_center(id, center)
+  mark_run(edit inventory, id, 0, assigned, :assigned)
+}
+
+// ALBANY has three blocks with 910 spare numbers each.
+pub fn albany() -> Inventory {
+  var inventory = Inventory.new()
+  for id in BlockId(518_555_0)..=BlockId(518_555_2) { add_to(edit inventory, "ALBANY", id, 90) }
+  inventory
+}

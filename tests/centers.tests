@@ -1,0 +1,32 @@
+import blockdonation { EmptyName, NotHeld }
+import ./carriers { albany }
+
+expect "{EmptyName {}}" == "a rate center's name can't be empty"
+
+test "a block can be moved, and takes its records with it" {
+  name = each("TROY", "Albany", " ALBANY", " ", "MONTRÉAL")
+  var inventory = albany()
+  plan = inventory.plan()
+  inventory.set_center(518_555_2, name)
+  expect inventory.center_of(518_555_2) == name
+  expect inventory.center_of(518_555_1) == "ALBANY"
+  expect inventory.plan() == plan
+}
+
+test "adding a block again keeps its center, unless it was removed" {
+  var inventory = albany()
+  inventory.add_block(518_555_2)
+  expect inventory.center_of(518_555_2) == "ALBANY"
+
+  inventory.remove_block(518_555_2)
+  inventory.add_block(518_555_2)
+  expect inventory.center_of(518_555_2) is none
+}
+
+test "a block that isn't held is refused, and then an empty name" {
+  var inventory = albany()
+  expect inventory.set_center(212_555_5, each("TROY", "")) fails NotHeld { block: 212_555_5 }
+  expect inventory.center_of(212_555_5) fails NotHeld { block: 212_555_5 }
+  expect inventory.set_center(518_555_0, "") fails EmptyName {}
+  expect inventory.center_of(518_555_0) == "ALBANY"
+}
