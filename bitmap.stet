@@ -40,6 +40,8 @@ pub fn Bitmap.union(self, other: Bitmap) -> Bitmap {
   Bitmap { bits: @bits.bit_or(other.bits) }
 }
 
+pub fn Bitmap.is_empty(self) -> Bool { @bits == u128.zero }
+
 pub fn Bitmap.count(self) -> Int {
   claim result == range_list(0, slice_size).count(position => @has(position))
 

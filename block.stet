@@ -57,6 +57,20 @@ pub fn Block.aging_count(self) -> Int {
   @slices.sum(slice => slice.aging.count())
 }
 
+// Lists the numbers that are assigned or ported out, in ascending order.
+pub fn Block.contaminating_offsets(self) -> List<Offset> {
+  var offsets = List<Offset>()
+  for index, slice in @slices {
+    bitmap = slice.contaminating()
+    if bitmap.is_empty() { continue }  // In a block that's donated, most slices are.
+    for position in 0..slice_size {
+      if bitmap.has(position) { offsets.push(index * slice_size + position) }
+    }
+  }
+
+  offsets
+}
+
 fn Hundred.contaminating(self) -> Bitmap { @assigned.union(@ported_out) }
 
 fn Hundred.bitmap(self, status: Status) -> edit Bitmap {

@@ -22,6 +22,7 @@ fn call_everything(edit inventory: Inventory, id: BlockId, number: Number, statu
   inventory.unmark(number, status)
   Console.print("{inventory.holds(id)} {inventory.has(number, status)}")
   Console.print("{inventory.assess(id).is_eligible()} {inventory.plan().offered.size}")
+  Console.print("{inventory.handover(id).port_back.size}")
   inventory.remove_block(id)
 }
 

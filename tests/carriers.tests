@@ -14,6 +14,15 @@ pub fn add_to(edit inventory: Inventory, center: Str, id: BlockId, assigned: Int
   mark_run(edit inventory, id, 0, assigned, :assigned)
 }
 
+// In TROY's one block, 000 to 009 are assigned, 005 to 014 ported out and 012 to 019 in aging.
+pub fn troy() -> Inventory {
+  var inventory = Inventory.new()
+  add_to(edit inventory, "TROY", 518_270_0, 10)
+  mark_run(edit inventory, 518_270_0, 5, 10, :ported_out)
+  mark_run(edit inventory, 518_270_0, 12, 8, :aging)
+  inventory
+}
+
 // ALBANY has three blocks with 910 spare numbers each.
 pub fn albany() -> Inventory {
   var inventory = Inventory.new()
