@@ -57,6 +57,15 @@ pub fn Block.aging_count(self) -> Int {
   @slices.sum(slice => slice.aging.count())
 }
 
+// A spare number has no status, so it could go to a new customer.
+pub fn Block.is_spare(self, offset: Offset) -> Bool {
+  not (@has(offset, :assigned) or @has(offset, :ported_out) or @has(offset, :aging))
+}
+
+pub fn Block.spare_count(self) -> Int {
+  block_size - @slices.sum(slice => slice.unavailable().count())
+}
+
 // Lists the numbers that are assigned or ported out, in ascending order.
 pub fn Block.contaminating_offsets(self) -> List<Offset> {
   var offsets = List<Offset>()
@@ -72,6 +81,8 @@ pub fn Block.contaminating_offsets(self) -> List<Offset> {
 }
 
 fn Hundred.contaminating(self) -> Bitmap { @assigned.union(@ported_out) }
+
+fn Hundred.unavailable(self) -> Bitmap { @contaminating().union(@aging) }
 
 fn Hundred.bitmap(self, status: Status) -> edit Bitmap {
   match status {

@@ -19,6 +19,15 @@ test "aging is counted apart from contamination" {
   expect block.aging_count() == 2 and block.contamination() == 1
 }
 
+test "a number is spare until it has a status, and several statuses count once" {
+  var block = Block.new()
+  expect block.is_spare(999) and block.spare_count() == 1000
+
+  block.set(999, each(Status.all), true)
+  block.set(999, each(Status.all), true)
+  expect not block.is_spare(999) and block.spare_count() == 999
+}
+
 test "all thousand numbers are counted" {
   status = each(Status.all)
   var block = Block.new()

@@ -28,7 +28,11 @@ pub type BlockId = distinct Int where 0 <= it < number_limit / block_size
 pub type Status = thousand.Status
 
 // The blocks that a carrier holds, their rate centers, and the statuses of their numbers.
-pub type Inventory { blocks: Map<BlockId, Holding> }
+pub type Inventory {
+  blocks: Map<BlockId, Holding>,
+  forecasts: Map<Text, Forecast>,
+  stocks: Map<Text, Stock>,  // Running totals, so that a donation needn't recount its center.
+}
 
 // What's recorded about a block that the carrier holds.
 type Holding { block: Block, center: Text? = none }
@@ -68,7 +72,7 @@ pub fn Inventory.new() -> Inventory {
     every status: Status { not result.has(number, status) }
   }
 
-  Inventory { blocks: Map() }
+  Inventory { blocks: Map(), forecasts: Map(), stocks: Map() }
 }
 
 pub fn Inventory.holds(self, id: BlockId) -> Bool { @blocks.has(id) }
@@ -84,7 +88,8 @@ pub fn Inventory.add_block(edit self, id: BlockId) {
   if not @holds(id) { @blocks[id] = Holding { block: Block.new() } }
 }
 
-// Forgets a block and all of its records, as when it has gone back to the pool.
+// Forgets a block and all of its records, with no checks. It's for correcting mistakes, and
+// `donate` is for returning a block to the pool.
 pub fn Inventory.remove_block(edit self, id: BlockId) fails NotHeld {
   claim fails == not (old self).holds(id)
   claim if fails NotHeld { block } { block == id }
@@ -97,7 +102,8 @@ pub fn Inventory.remove_block(edit self, id: BlockId) fails NotHeld {
 
   claim if fails { identical(self, old self) }
 
-  if @blocks.swap_remove(id) is none { fail NotHeld { block: id } }
+  holding = @blocks.swap_remove(id) else fail NotHeld { block: id }
+  take_from_stock(edit @stocks, holding)
 }
 
 // A number in a block that isn't held has no status.
@@ -138,7 +144,17 @@ fn Inventory.set(edit self, number: Number, status: Status, is_set: Bool) {
 
   // Adding the block here could offer the pool a block that belongs to another carrier.
   edit holding = @blocks.get(id) else fail NotHeld { block: id }
-  holding.block.set(offset_of(number), status, is_set)
+  offset = offset_of(number)
+  center = holding.center else {
+    holding.block.set(offset, status, is_set)
+    return
+  }
+
+  was_spare = holding.block.is_spare(offset)
+  holding.block.set(offset, status, is_set)
+  if holding.block.is_spare(offset) != was_spare {
+    @stocks[center].spare += if was_spare { -1 } else { 1 }
+  }
 }
 
 // Counts one block's contamination, and what stands in the way of returning it.

@@ -8,6 +8,58 @@ pub data Handover {
   port_back: List<Number>,  // Assigned but not ported out, so they must come back to the carrier.
 }
 
+// A donation that was refused.
+pub data Refusal { block: BlockId, reason: Reason }
+
+// If several of these apply, the first is given.
+pub type Reason =
+  | not_held
+  | unqualified(Assessment)  // Its `excess` and `aging` say what's in the way.
+  | no_center
+  | no_forecast
+  | last_block
+  | short(Int)  // The center would have this many fewer spare numbers than its forecast.
+
+Refusal is Shown {
+  fn text(self) -> Text {
+    why = match @reason {
+      :not_held => "it isn't in the inventory"
+      :unqualified(it) =>
+        "it doesn't qualify, with {it.excess} over the limit and {it.aging} in aging"
+      :no_center => "it has no rate center"
+      :no_forecast => "its rate center has no forecast"
+      :last_block => "it's the last block in its rate center"
+      :short(count) => "its rate center would be {count} short of its forecast"
+    }
+
+    "block {@block} can't be donated: {why}"
+  }
+}
+
+// Checks a block as things stand now, whether or not it was proposed. If it may go, this forgets
+// the block and its records, and returns its numbers to hand over.
+pub fn Inventory.donate(edit self, id: BlockId) -> Handover fails Refusal {
+  holding = @blocks.get(id) else fail Refusal { block: id, reason: :not_held }
+  assessment = @assess_held(id, holding.block)
+  if not assessment.is_eligible() { fail Refusal { block: id, reason: :unqualified(assessment) } }
+
+  center = holding.center else fail Refusal { block: id, reason: :no_center }
+  left = @stock_of(center).without(holding.block.spare_count())
+  if objection(left, @forecasts.get(center)) is some(reason) { fail Refusal { block: id, reason } }
+
+  handover = handover_of(id, holding.block)
+  take_from_stock(edit @stocks, holding)
+  @blocks.swap_remove(id)
+  handover
+}
+
+// Why a center mustn't be left with just this stock, or none if it may be.
+fn objection(left: Stock, forecast: Forecast?) -> Reason? {
+  needed = forecast else return :no_forecast
+  if left.blocks == 0 { return :last_block }
+  if left.spare < needed { :short(needed - left.spare) } else { none }
+}
+
 // Lists the numbers to hand over with a block, whether or not it could be donated.
 pub fn Inventory.handover(self, id: BlockId) -> Handover fails NotHeld {
   holding = @blocks.get(id) else fail NotHeld { block: id }

@@ -26,10 +26,13 @@ fn call_everything(edit inventory: Inventory, id: BlockId, number: Number, statu
   inventory.remove_block(id)
 }
 
-fn call_for_center(edit inventory: Inventory, id: BlockId, center: Str) {
+fn call_for_center(edit inventory: Inventory, id: BlockId, center: Str, forecast: Int) {
   inventory.add_block(id)
   inventory.set_center(id, center)
   Console.print(inventory.center_of(id) else "no center")
+  inventory.set_forecast(center, forecast)
+  Console.print("{inventory.donate(id).ported_out.size}")
+  inventory.clear_forecast(center)
 }
 
 fn main() {
@@ -43,7 +46,7 @@ fn main() {
     }
 
     center = Env.get("CENTER") else continue
-    call_for_center(edit inventory, id, center) catch e { Log.line("{e}") }
+    call_for_center(edit inventory, id, center, n) catch e { Log.line("{e}") }
   }
 }
 STET

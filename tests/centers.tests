@@ -1,7 +1,8 @@
-import blockdonation { EmptyName, NotHeld }
+import blockdonation { EmptyName, NegativeForecast, NotHeld }
 import ./carriers { albany }
 
 expect "{EmptyName {}}" == "a rate center's name can't be empty"
+expect "{NegativeForecast { forecast: -1 }}" == "a forecast must be 0 or more, not -1"
 
 test "a block can be moved, and takes its records with it" {
   name = each("TROY", "Albany", " ALBANY", " ", "MONTRÉAL")
@@ -29,4 +30,12 @@ test "a block that isn't held is refused, and then an empty name" {
   expect inventory.center_of(212_555_5) fails NotHeld { block: 212_555_5 }
   expect inventory.set_center(518_555_0, "") fails EmptyName {}
   expect inventory.center_of(518_555_0) == "ALBANY"
+}
+
+test "an empty name is refused for a forecast, and then a negative number" {
+  forecast = each(-1, Int.min_value())
+  var inventory = albany()
+  expect inventory.set_forecast("", each(0, forecast)) fails EmptyName {}
+  expect inventory.clear_forecast("") fails EmptyName {}
+  expect inventory.set_forecast("ALBANY", forecast) fails NegativeForecast { forecast: forecast }
 }

@@ -1,5 +1,5 @@
-import blockdonation { BlockId, Handover, Inventory, NotHeld, Number }
-import ./carriers { albany, mark_run, troy }
+import blockdonation { Assessment, BlockId, Handover, Inventory, NotHeld, Number, Reason, Refusal }
+import ./carriers { add_to, albany, mark_run, troy }
 
 fn numbers(first: Int, last: Int) -> List<Number> {
   List.filled_by(last - first + 1, n => Number(first + n))
@@ -37,4 +37,93 @@ test "any one number is found in an otherwise unused block" {
 
     inventory.unmark(number, :assigned)
   }
+}
+
+fn expect_refused(edit inventory: Inventory, id: BlockId, reason: Reason) {
+  plan = inventory.plan()
+  expect inventory.donate(id) fails Refusal { block: id, reason: reason }
+  expect inventory.plan() == plan
+}
+
+test "a donation forgets its block, and returns the numbers to hand over" {
+  var inventory = albany()
+  inventory.set_forecast("ALBANY", 1000)
+  mark_run(edit inventory, 518_555_0, 85, 10, :ported_out)
+  expect inventory.donate(518_555_0) == Handover {
+    ported_out: numbers(518_555_0085, 518_555_0094),
+    port_back: numbers(518_555_0000, 518_555_0084),
+  }
+
+  expect inventory.plan().offered == albany().plan().offered[1..]
+  expect_refused(edit inventory, 518_555_0, :not_held)
+
+  inventory.add_block(518_555_0)
+  expect inventory.center_of(518_555_0) is none
+  expect inventory.handover(518_555_0) == Handover { ported_out: [], port_back: [] }
+}
+
+test "a refusal gives the first reason that applies" {
+  var inventory = Inventory.new()
+  expect_refused(edit inventory, 212_555_4, :not_held)
+
+  inventory.add_block(212_555_4)
+  mark_run(edit inventory, 212_555_4, 0, 101, :assigned)
+  expect_refused(edit inventory, 212_555_4, :unqualified(inventory.assess(212_555_4)))
+
+  inventory.unmark(212_555_4000, :assigned)
+  expect_refused(edit inventory, 212_555_4, :no_center)
+
+  inventory.set_center(212_555_4, "TROY")
+  expect_refused(edit inventory, 212_555_4, :no_forecast)
+
+  inventory.set_forecast("TROY", 401)
+  expect_refused(edit inventory, 212_555_4, :last_block)
+
+  add_to(edit inventory, "TROY", 212_555_5, 600)
+  expect_refused(edit inventory, 212_555_4, :short(1))
+
+  inventory.set_forecast("TROY", 400)
+  expect inventory.donate(212_555_4) succeeds
+}
+
+test "a center's spare numbers follow its records, and its blocks as they come and go" {
+  var inventory = albany()
+  inventory.set_forecast("ALBANY", 2000)
+  expect_refused(edit inventory, 518_555_0, :short(180))
+
+  mark_run(edit inventory, 518_555_1, 80, 20, :aging)
+  expect_refused(edit inventory, 518_555_0, :short(190))
+
+  inventory.unmark(518_555_1000, :assigned)
+  inventory.unmark(518_555_1080, :assigned)  // This one is still in aging.
+  inventory.set_center(518_555_1, "ALBANY")
+  expect_refused(edit inventory, 518_555_0, :short(189))
+
+  inventory.set_center(518_555_1, "TROY")
+  expect_refused(edit inventory, 518_555_0, :short(1090))
+
+  inventory.remove_block(518_555_2)
+  expect_refused(edit inventory, 518_555_0, :last_block)
+
+  inventory.clear_forecast("ALBANY")
+  expect_refused(edit inventory, 518_555_0, :no_forecast)
+}
+
+test "a forecast can be as large as an Int" {
+  var inventory = albany()
+  inventory.set_forecast("ALBANY", Int.max_value())
+  expect_refused(edit inventory, 518_555_0, :short(Int.max_value() - 1820))
+}
+
+test "a refusal names its block, and says why" {
+  busy = Assessment { block: 212_555_4, contamination: 130, excess: 30, aging: 8 }
+  (reason, why) = each(
+    (Reason.not_held, "it isn't in the inventory"),
+    (Reason.unqualified(busy), "it doesn't qualify, with 30 over the limit and 8 in aging"),
+    (Reason.no_center, "it has no rate center"),
+    (Reason.no_forecast, "its rate center has no forecast"),
+    (Reason.last_block, "it's the last block in its rate center"),
+    (Reason.short(91), "its rate center would be 91 short of its forecast"),
+  )
+  expect "{Refusal { block: 212_555_4, reason }}" == "block 2125554 can't be donated: {why}"
 }
