@@ -7,7 +7,7 @@ must be proved
 must not panic
 must terminate
 
-part centers, donation, proofs/blockdonation
+part centers, donation, proposal, proofs/blockdonation
 
 import ./block as thousand { Block, Offset, block_size }
 

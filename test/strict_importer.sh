@@ -31,6 +31,7 @@ fn call_for_center(edit inventory: Inventory, id: BlockId, center: Str, forecast
   inventory.set_center(id, center)
   Console.print(inventory.center_of(id) else "no center")
   inventory.set_forecast(center, forecast)
+  Console.print("{inventory.propose().centers.size}")
   Console.print("{inventory.donate(id).ported_out.size}")
   inventory.clear_forecast(center)
 }
