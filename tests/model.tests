@@ -2,8 +2,11 @@
 // It sees only what the package's users do, so it also checks that each call is public.
 
 import blockdonation {
-  Assessment, BlockId, Inventory, NotHeld, Number, Plan, Status, block_of, contamination_limit,
+  Assessment, BlockId, CenterProposal, EmptyName, Handover, Inventory, NegativeForecast, NotHeld,
+  Number, Plan, Proposal, Reason, Refusal, Status, block_of, contamination_limit,
 }
+import random
+import ./carriers { add_to }
 
 expect contamination_limit == 100
 
@@ -15,7 +18,19 @@ data Run { block: SmallId, start: Int where 0 <= it < 1000, size: Int where 1 <=
 
 type Step = add(SmallId) | remove(SmallId) | mark(Run, Status) | unmark(Run, Status)
 
-type Model { first: Int, held: Set<Int> = Set(), records: Set<(Int, Status)> = Set() }
+type Model {
+  first: Int,
+  held: Set<Int> = Set(),
+  records: Set<(Int, Status)> = Set(),
+  centers: Map<Int, Text> = Map(),
+  forecasts: Map<Text, Int> = Map(),
+}
+
+fn Model.forget(edit self, block: Int) {
+  @held.retain(other => other != block)
+  @records.retain(((number, _)) => number / 1000 != block)
+  @centers.retain((other, _) => other != block)
+}
 
 fn Model.plan(self) -> Plan {
   var plan = Plan { offered: [], withheld: [] }
@@ -56,8 +71,7 @@ fn take_step(edit inventory: Inventory, edit model: Model, step: Step) {
       id = BlockId(block)
       if model.held.has(block) {
         inventory.remove_block(id)
-        model.held.retain(other => other != block)
-        model.records.retain(((number, _)) => number / 1000 != block)
+        model.forget(block)
       } else {
         expect inventory.remove_block(id) fails NotHeld { block: id }
       }
@@ -120,5 +134,196 @@ test "the inventory agrees with the model after every step" (steps: List<Step>) 
     take_step(edit inventory, edit model, step)
     expect_same_blocks(inventory, model)
     if step is :mark(run, _) | :unmark(run, _) { expect_same_numbers(inventory, model, run) }
+  }
+}
+
+// The rest is about rate centers. The model keeps no totals, and counts them afresh each time.
+
+// Steps about numbers reach the lowest three of these blocks.
+type CenterBlock = Int where 0 <= it < 6
+
+type Demand = Int where -1 <= it <= 6000
+type Margin = Int where -1 <= it <= 1
+type NearLimit = Int where 0 <= it <= 110
+
+table Name   | text: Str {
+  albany     | "ALBANY"
+  lower_case | "Albany"
+  empty      | ""
+}
+
+type CenterStep =
+  | record(Step)
+  | place(CenterBlock, Name)
+  | forecast(Name, Demand)
+  | tighten(CenterBlock, Margin)  // This forecasts about what would be left without the block.
+  | clear(Name)
+  | donate(CenterBlock)
+
+fn Model.blocks_in(self, center: Str) -> List<Int> {
+  @held.keys().filter(block => @centers.get(block) == center)
+}
+
+fn Model.spare_in(self, blocks: [Int]) -> Int {
+  taken = @records.keys().map(it => it.0).filter(number => blocks.has(number / 1000))
+  1000 * blocks.size - Set.of(taken).size
+}
+
+fn Model.spare_without(self, center: Str, block: Int) -> Int {
+  @spare_in(@blocks_in(center).filter(other => other != block))
+}
+
+fn Model.propose(self) -> Proposal {
+  plan = @plan()
+  var centers = List<CenterProposal>()
+  for name in Set.of(@centers.values() + @forecasts.keys()).keys().sorted() {
+    blocks = @blocks_in(name)
+    forecast = @forecasts.get(name)
+    qualifying = plan.offered.filter(it => blocks.has(Int(it.block)))
+    var left = blocks
+    for candidate in qualifying.reversed().sorted_by(it => it.contamination) {
+      rest = left.filter(block => block != Int(candidate.block))
+      if forecast is some(needed) and rest.size >= 1 and @spare_in(rest) >= needed { left = rest }
+    }
+
+    centers.push(CenterProposal {
+      name,
+      forecast,
+      spare: @spare_in(blocks),
+      spare_after: @spare_in(left),
+      shortfall: max((forecast else 0) - @spare_in(blocks), 0),
+      picked: qualifying.filter(it => not left.has(Int(it.block))),
+      kept: qualifying.filter(it => left.has(Int(it.block))),
+    })
+  }
+
+  all = (plan.offered + plan.withheld).sorted_by(it => it.block)
+  Proposal { centers, unplaced: all.filter(it => not @centers.has(Int(it.block))) }
+}
+
+fn Model.refusal(self, block: Int) -> Reason? {
+  if not @held.has(block) { return :not_held }
+  if @plan().withheld.first_where(it => Int(it.block) == block) is some(assessment) {
+    return :unqualified(assessment)
+  }
+
+  center = @centers.get(block) else return :no_center
+  forecast = @forecasts.get(center) else return :no_forecast
+  if @blocks_in(center) == [block] { return :last_block }
+  left = @spare_without(center, block)
+  if left < forecast { :short(forecast - left) } else { none }
+}
+
+fn Model.numbers_with(self, block: Int, status: Status) -> List<Number> {
+  @records.keys()
+    .filter(it => it.0 / 1000 == block and it.1 == status)
+    .map(it => Number(it.0))
+    .sorted()
+}
+
+fn Model.handover(self, block: Int) -> Handover {
+  ported_out = @numbers_with(block, :ported_out)
+  port_back = @numbers_with(block, :assigned).filter(number => not ported_out.has(number))
+  Handover { ported_out, port_back }
+}
+
+fn set_forecast(edit inventory: Inventory, edit model: Model, center: Str, forecast: Int) {
+  if center == "" {
+    expect inventory.set_forecast(center, forecast) fails EmptyName {}
+  } else if forecast < 0 {
+    expect inventory.set_forecast(center, forecast) fails NegativeForecast { forecast: forecast }
+  } else {
+    inventory.set_forecast(center, forecast)
+    model.forecasts[center] = forecast
+  }
+}
+
+fn take_center_step(edit inventory: Inventory, edit model: Model, step: CenterStep) {
+  match step {
+    :record(inner) => take_step(edit inventory, edit model, inner)
+    :place(small, name) => {
+      block = model.first + small
+      id = BlockId(block)
+      if not model.held.has(block) {
+        expect inventory.set_center(id, name.text) fails NotHeld { block: id }
+      } else if name == :empty {
+        expect inventory.set_center(id, name.text) fails EmptyName {}
+      } else {
+        inventory.set_center(id, name.text)
+        model.centers[block] = name.text
+      }
+    }
+    :forecast(name, forecast) => set_forecast(edit inventory, edit model, name.text, forecast)
+    :tighten(small, extra) => if model.centers.get(model.first + small) is some(center) {
+      forecast = model.spare_without(center, model.first + small) + extra
+      set_forecast(edit inventory, edit model, center, forecast)
+    }
+    :clear(:empty) => expect inventory.clear_forecast("") fails EmptyName {}
+    :clear(name) => {
+      inventory.clear_forecast(name.text)
+      model.forecasts.swap_remove(name.text)
+    }
+    :donate(small) => {
+      block = model.first + small
+      id = BlockId(block)
+      if model.refusal(block) is some(reason) {
+        expect inventory.donate(id) fails Refusal { block: id, reason: reason }
+      } else {
+        expect inventory.donate(id) == model.handover(block)
+        model.forget(block)
+      }
+    }
+  }
+}
+
+fn expect_same_centers(inventory: Inventory, model: Model) {
+  expect inventory.propose() == model.propose()
+  for block in model.first..model.first + 6 {
+    id = BlockId(block)
+    if model.held.has(block) {
+      expect inventory.center_of(id) == model.centers.get(block)
+      expect inventory.handover(id) == model.handover(block)
+    } else {
+      expect inventory.center_of(id) fails NotHeld { block: id }
+      expect inventory.handover(id) fails NotHeld { block: id }
+    }
+  }
+}
+
+// The picks are donated in a shuffled order, and then no kept block can be.
+fn expect_proposal_can_be_followed(take inventory: Inventory, seed: u64) {
+  centers = inventory.propose().centers
+  var picked = centers.flat_map(it => it.picked), rng = random.new(seed)
+  rng.shuffle(edit picked)
+  for pick in picked { expect inventory.donate(pick.block) succeeds }
+  for kept in centers.flat_map(it => it.kept) {
+    expect inventory.donate(kept.block) fails Refusal { .. }
+  }
+
+  expect inventory.propose().centers.map(it => it.spare) == centers.map(it => it.spare_after)
+}
+
+test "the centers agree with the model after every step" (
+  assigned: [NearLimit; 6],
+  steps: List<CenterStep>,
+  seed: u64,
+) {
+  // ALBANY starts with all six blocks, and can spare about half of them.
+  first = each(0, 999_999_999_999_994)
+  var inventory = Inventory.new(), model = Model { first }
+  set_forecast(edit inventory, edit model, "ALBANY", 2850)
+  for small in [3, 0, 5, 1, 4, 2] {
+    block = first + small
+    add_to(edit inventory, "ALBANY", BlockId(block), assigned[small])
+    model.held.add(block)
+    model.centers[block] = "ALBANY"
+    for n in 0..assigned[small] { model.records.add((block * 1000 + n, :assigned)) }
+  }
+
+  for step in steps {
+    take_center_step(edit inventory, edit model, step)
+    expect_same_blocks(inventory, model)
+    expect_same_centers(inventory, model)
+    expect_proposal_can_be_followed(inventory, seed)
   }
 }
