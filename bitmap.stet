@@ -7,6 +7,8 @@ pub const slice_size = 100
 // A number's place in its slice, which is its last two digits.
 pub type Position = Int where 0 <= it < slice_size
 
+const every_position = u128.zero.bit_not().shr(128 - slice_size)
+
 pub type Bitmap { bits: U128 = u128.zero }
   // The 28 spare bits stay clear, or `count` would include them.
   claim @bits.high >> (slice_size - 64) == 0
@@ -38,6 +40,12 @@ pub fn Bitmap.union(self, other: Bitmap) -> Bitmap {
   }
 
   Bitmap { bits: @bits.bit_or(other.bits) }
+}
+
+pub fn Bitmap.complement(self) -> Bitmap {
+  claim every position in 0..slice_size { result.has(position) != @has(position) }
+
+  Bitmap { bits: @bits.bit_xor(every_position) }
 }
 
 pub fn Bitmap.is_empty(self) -> Bool { @bits == u128.zero }

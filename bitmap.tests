@@ -21,3 +21,8 @@ test "each position has a bit of its own" {
 test "a union counts a shared position once" (left: List<Position>, right: List<Position>) {
   expect bitmap_of(left).union(bitmap_of(right)).count() == Set.of(left + right).size
 }
+
+test "a complement has just the other positions" (positions: List<Position>) {
+  others = List.filled_by(100, n => Position(n)).filter(position => not positions.has(position))
+  expect bitmap_of(positions).complement() == bitmap_of(others)
+}

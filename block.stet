@@ -62,8 +62,11 @@ pub fn Block.is_spare(self, offset: Offset) -> Bool {
   not (@has(offset, :assigned) or @has(offset, :ported_out) or @has(offset, :aging))
 }
 
-pub fn Block.spare_count(self) -> Int {
-  block_size - @slices.sum(slice => slice.unavailable().count())
+pub fn Block.spare_count(self) -> Size {
+  claim result == @spare_below(block_size)
+
+  proof spare_adds_up(self, slices_per_block)
+  @slices.sum(slice => slice.spare().count())
 }
 
 // Lists the numbers that are assigned or ported out, in ascending order.
@@ -82,7 +85,7 @@ pub fn Block.contaminating_offsets(self) -> List<Offset> {
 
 fn Hundred.contaminating(self) -> Bitmap { @assigned.union(@ported_out) }
 
-fn Hundred.unavailable(self) -> Bitmap { @contaminating().union(@aging) }
+fn Hundred.spare(self) -> Bitmap { @contaminating().union(@aging).complement() }
 
 fn Hundred.bitmap(self, status: Status) -> edit Bitmap {
   match status {
@@ -100,6 +103,10 @@ pub spec fn Block.contaminating_below(self, end: Int) -> Int {
 
 pub spec fn Block.aging_below(self, end: Int) -> Int {
   range_list(0, end).count(offset => @holds(offset, :aging))
+}
+
+pub spec fn Block.spare_below(self, end: Int) -> Int {
+  range_list(0, end).count(offset => 0 <= offset < block_size and @is_spare(offset))
 }
 
 pub spec fn Block.holds(self, offset: Int, status: Status) -> Bool {

@@ -7,7 +7,7 @@ must be proved
 must not panic
 must terminate
 
-part centers, donation, proposal, proofs/blockdonation
+part centers, donation, proposal, proofs/blockdonation, proofs/centers
 
 import ./block as thousand { Block, Offset, block_size }
 
@@ -33,6 +33,7 @@ pub type Inventory {
   forecasts: Map<Text, Forecast>,
   stocks: Map<Text, Stock>,  // Running totals, so that a donation needn't recount its center.
 }
+  claim every center: Text { is_counted(@stocks, @blocks, center) }
 
 // What's recorded about a block that the carrier holds.
 type Holding { block: Block, center: Text? = none }
@@ -102,8 +103,11 @@ pub fn Inventory.remove_block(edit self, id: BlockId) fails NotHeld {
 
   claim if fails { identical(self, old self) }
 
+  proof is_in_stock(self, id)
   holding = @blocks.swap_remove(id) else fail NotHeld { block: id }
-  take_from_stock(edit @stocks, holding)
+  if holding.center is some(center) {
+    take_from_stock(edit @stocks, center, holding.block.spare_count())
+  }
 }
 
 // A number in a block that isn't held has no status.
@@ -141,6 +145,7 @@ pub fn Inventory.unmark(edit self, number: Number, status: Status) fails NotHeld
 
 fn Inventory.set(edit self, number: Number, status: Status, is_set: Bool) {
   id = block_of(number)
+  proof is_in_stock(self, id)
 
   // Adding the block here could offer the pool a block that belongs to another carrier.
   edit holding = @blocks.get(id) else fail NotHeld { block: id }
@@ -150,8 +155,10 @@ fn Inventory.set(edit self, number: Number, status: Status, is_set: Bool) {
     return
   }
 
+  spec before = holding.block
   was_spare = holding.block.is_spare(offset)
   holding.block.set(offset, status, is_set)
+  proof spare_changes_at(before, holding.block, offset, block_size)
   if holding.block.is_spare(offset) != was_spare {
     @stocks[center].spare += if was_spare { -1 } else { 1 }
   }

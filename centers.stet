@@ -6,7 +6,7 @@ part of blockdonation
 type Forecast = Int where it >= 0
 
 // How many blocks a center has, and how many spare numbers are in them.
-type Stock { blocks: Int = 0, spare: Int = 0 }
+type Stock { blocks: Size = 0, spare: Size = 0 }
 
 // The call was given the empty text as a center's name.
 pub data EmptyName {}
@@ -23,11 +23,15 @@ NegativeForecast is Shown {
 
 // Puts a block in a center, and takes it out of any other. Names are compared exactly.
 pub fn Inventory.set_center(edit self, id: BlockId, center: Str) fails NotHeld | EmptyName {
+  proof is_in_stock(self, id)
+  proof stock_is_bounded(self, center)
   edit holding = @blocks.get(id) else fail NotHeld { block: id }
   if center.is_empty() { fail EmptyName {} }
-  take_from_stock(edit @stocks, holding)
+
+  spare = holding.block.spare_count()
+  if holding.center is some(previous) { take_from_stock(edit @stocks, previous, spare) }
+  add_to_stock(edit @stocks, center, spare)
   holding.center = center
-  add_to_stock(edit @stocks, holding)
 }
 
 // Returns none for a block that hasn't been put in a center.
@@ -49,21 +53,24 @@ pub fn Inventory.clear_forecast(edit self, center: Str) fails EmptyName {
   @forecasts.swap_remove(center)
 }
 
-fn Inventory.stock_of(self, center: Str) -> Stock { @stocks.get(center) else Stock {} }
+// These two count a block in and out of its center. They're given its count and not the block,
+// since an importer's `must not panic` can't rely on a `proved require` that calls our own code.
 
-fn add_to_stock(edit stocks: Map<Text, Stock>, holding: Holding) {
-  center = holding.center else return
+fn add_to_stock(edit stocks: Map<Text, Stock>, center: Str, spare: Size) {
+  proved require is_bounded(counted(stocks, center)) and spare <= block_size
+  claim changes_by(old stocks, stocks, center, 1, spare)
+
   edit stock = stocks.get_or_insert(center, Stock {})
   stock.blocks += 1
-  stock.spare += holding.block.spare_count()
+  stock.spare += spare
 }
 
-// A center only has an entry while it has a block.
-fn take_from_stock(edit stocks: Map<Text, Stock>, holding: Holding) {
-  center = holding.center else return
-  left = stocks[center].without(holding.block.spare_count())
-  if left.blocks == 0 { stocks.swap_remove(center) } else { stocks[center] = left }
-}
+fn take_from_stock(edit stocks: Map<Text, Stock>, center: Str, spare: Size) {
+  proved require stocks.get(center) is some(held) and held.blocks >= 1 and held.spare >= spare
+  claim changes_by(old stocks, stocks, center, -1, -spare)
 
-// What would be left without one block, which has this many spare numbers.
-fn Stock.without(self, spare: Int) -> Stock { Stock { blocks: @blocks - 1, spare: @spare - spare } }
+  edit stock = stocks[center]
+  stock.blocks -= 1
+  stock.spare -= spare
+  if stock.blocks == 0 { stocks.swap_remove(center) }  // Only a center with a block has an entry.
+}

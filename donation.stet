@@ -44,20 +44,19 @@ pub fn Inventory.donate(edit self, id: BlockId) -> Handover fails Refusal {
   if not assessment.is_eligible() { fail Refusal { block: id, reason: :unqualified(assessment) } }
 
   center = holding.center else fail Refusal { block: id, reason: :no_center }
-  left = @stock_of(center).without(holding.block.spare_count())
-  if objection(left, @forecasts.get(center)) is some(reason) { fail Refusal { block: id, reason } }
+  forecast = @forecasts.get(center) else fail Refusal { block: id, reason: :no_forecast }
+  proof is_in_stock(self, id)
+  stock = @stocks[center]
+  if stock.blocks == 1 { fail Refusal { block: id, reason: :last_block } }
+
+  spare = holding.block.spare_count()
+  left = stock.spare - spare
+  if left < forecast { fail Refusal { block: id, reason: :short(forecast - left) } }
 
   handover = handover_of(id, holding.block)
-  take_from_stock(edit @stocks, holding)
+  take_from_stock(edit @stocks, center, spare)
   @blocks.swap_remove(id)
   handover
-}
-
-// Why a center mustn't be left with just this stock, or none if it may be.
-fn objection(left: Stock, forecast: Forecast?) -> Reason? {
-  needed = forecast else return :no_forecast
-  if left.blocks == 0 { return :last_block }
-  if left.spare < needed { :short(needed - left.spare) } else { none }
 }
 
 // Lists the numbers to hand over with a block, whether or not it could be donated.

@@ -18,29 +18,30 @@ pub data CenterProposal {
   kept: List<Assessment>,
 }
 
+// A qualifying block, and how many spare numbers its center would lose with it.
+type Candidate { assessment: Assessment, spare: Size }
+
 // Picks the blocks to donate in each center. The proposal is a snapshot, and changes nothing.
 pub fn Inventory.propose(self) -> Proposal {
-  qualifying = @qualifying_by_center()
+  candidates = @candidates_by_center()
   var centers = List<CenterProposal>()
   for name in @center_names() {
-    centers.push(@propose_for(name, qualifying.get(name) else []))
+    centers.push(@propose_for(name, candidates.get(name) else []))
   }
 
   Proposal { centers, unplaced: @unplaced() }
 }
 
-fn Inventory.propose_for(self, name: Str, qualifying: [Assessment]) -> CenterProposal {
+fn Inventory.propose_for(self, name: Str, candidates: [Candidate]) -> CenterProposal {
   forecast = @forecasts.get(name)
-  stock = @stock_of(name)
+  stock = @stocks.get(name) else Stock {}
   var left = stock, picked = List<Assessment>(), kept = List<Assessment>()
-  for candidate in qualifying.sorted_by(it => (it.contamination, -Int(it.block))) {
-    // None of a qualifying block's numbers is in aging, so all the uncontaminated ones are spare.
-    after = left.without(block_size - candidate.contamination)
-    if objection(after, forecast) is none {
-      left = after
-      picked.push(candidate)
+  for candidate in candidates.sorted_by(it => turn_of(it.assessment)) {
+    if forecast is some(needed) and left.blocks > 1 and left.spare - candidate.spare >= needed {
+      left = Stock { blocks: left.blocks - 1, spare: left.spare - candidate.spare }
+      picked.push(candidate.assessment)
     } else {
-      kept.push(candidate)
+      kept.push(candidate.assessment)
     }
   }
 
@@ -63,20 +64,27 @@ fn Inventory.propose_for(self, name: Str, qualifying: [Assessment]) -> CenterPro
   }
 }
 
+// The least contaminated block is tried first, and the highest id among equals.
+fn turn_of(assessment: Assessment) -> (Int, Int) {
+  (assessment.contamination, -Int(assessment.block))
+}
+
 fn Inventory.center_names(self) -> List<Text> {
   without_blocks = @forecasts.keys().filter(name => not @stocks.has(name))
   (@stocks.keys() + without_blocks).sorted()
 }
 
-fn Inventory.qualifying_by_center(self) -> Map<Text, List<Assessment>> {
-  var qualifying = Map<Text, List<Assessment>>()
+fn Inventory.candidates_by_center(self) -> Map<Text, List<Candidate>> {
+  var candidates = Map<Text, List<Candidate>>()
   for id, holding in @blocks {
     center = holding.center else continue
     assessment = @assess_held(id, holding.block)
-    if assessment.is_eligible() { qualifying.get_or_insert(center, []).push(assessment) }
+    if not assessment.is_eligible() { continue }
+    candidates.get_or_insert(center, [])
+      .push(Candidate { assessment, spare: holding.block.spare_count() })
   }
 
-  qualifying
+  candidates
 }
 
 fn Inventory.unplaced(self) -> List<Assessment> {

@@ -1,0 +1,98 @@
+// Shows that a center's running totals are what a recount of its blocks would give.
+
+part of blockdonation
+
+spec fn is_counted(stocks: Map<Text, Stock>, blocks: Map<BlockId, Holding>, center: Text) -> Bool {
+  if stocks.get(center) is some(stock) {
+    stock.blocks > 0
+      and stock.blocks == recount_blocks(blocks, center)
+      and stock.spare == recount_spare(blocks, center)
+  } else {
+    recount_blocks(blocks, center) == 0 and recount_spare(blocks, center) == 0
+  }
+}
+
+spec fn counted(stocks: Map<Text, Stock>, center: Text) -> Stock {
+  stocks.get(center) else Stock {}
+}
+
+spec fn recount_blocks(blocks: Map<BlockId, Holding>, center: Text) -> Int {
+  blocks.entry_list().count(entry => entry.value.center == center)
+}
+
+spec fn recount_spare(blocks: Map<BlockId, Holding>, center: Text) -> Int {
+  claim 0 <= result <= block_size * recount_blocks(blocks, center)
+
+  blocks.entry_list().sum(entry => spare_for(entry.value, center))
+}
+
+spec fn spare_for(holding: Holding, center: Text) -> Int {
+  if holding.center == center { holding.block.spare_below(block_size) } else { 0 }
+}
+
+spec fn changes_by(
+  before: Map<Text, Stock>,
+  after: Map<Text, Stock>,
+  center: Text,
+  blocks: Int,
+  spare: Int,
+) -> Bool {
+  was = counted(before, center)
+  (every other: Text { other == center or after.get(other) == before.get(other) })
+    and after.has(center) == (was.blocks + blocks != 0)
+    and if after.get(center) is some(stock) {
+      stock.blocks == was.blocks + blocks and stock.spare == was.spare + spare
+    }
+}
+
+// A Map has fewer than 2^32 entries, so the totals are far from overflowing.
+spec fn is_bounded(stock: Stock) -> Bool {
+  stock.blocks <= 1 << 32 and stock.spare <= block_size << 32
+}
+
+proof fn stock_is_bounded(inventory: Inventory, center: Text) {
+  claim is_bounded(counted(inventory.stocks, center))
+
+  prove is_counted(inventory.stocks, inventory.blocks, center)
+}
+
+proof fn is_in_stock(inventory: Inventory, id: BlockId) {
+  claim if inventory.blocks.get(id) is some(holding) and holding.center is some(center) {
+    inventory.stocks.get(center) is some(stock)
+      and is_bounded(stock)
+      and stock.blocks >= 1
+      and stock.spare >= holding.block.spare_below(block_size)
+  }
+
+  holding = inventory.blocks.get(id) else return
+  center = holding.center else return
+  stock_is_bounded(inventory, center)
+  rest = without_block(inventory.blocks, id)
+  prove recount_blocks(rest, center) == recount_blocks(inventory.blocks, center) - 1
+  prove recount_spare(rest, center)
+    == recount_spare(inventory.blocks, center) - spare_for(holding, center)
+}
+
+spec fn without_block(blocks: Map<BlockId, Holding>, id: BlockId) -> Map<BlockId, Holding> {
+  var rest = blocks
+  rest.swap_remove(id)
+  rest
+}
+
+proof fn spare_changes_at(before: Block, after: Block, offset: Offset, end: Int) {
+  require 0 <= end <= block_size
+  require every other in 0..block_size {
+    other == offset or after.is_spare(other) == before.is_spare(other)
+  }
+
+  claim after.spare_below(end) - before.spare_below(end)
+    == if offset >= end or after.is_spare(offset) == before.is_spare(offset) {
+      0
+    } else if after.is_spare(offset) {
+      1
+    } else {
+      -1
+    }
+
+  if end > 0 { spare_changes_at(before, after, offset, end - 1) }
+}
