@@ -73,6 +73,8 @@ pub fn Inventory.new() -> Inventory {
     every status: Status { not result.has(number, status) }
   }
 
+  claim every center: Text { result.forecast(center) is none }
+
   Inventory { blocks: Map(), forecasts: Map(), stocks: Map() }
 }
 
@@ -85,6 +87,8 @@ pub fn Inventory.add_block(edit self, id: BlockId) {
   claim every number: Number {
     every status: Status { @has(number, status) == (old self).has(number, status) }
   }
+
+  claim same_centers(old self, self) and same_forecasts(old self, self)
 
   if not @holds(id) { @blocks[id] = Holding { block: Block.new() } }
 }
@@ -101,6 +105,8 @@ pub fn Inventory.remove_block(edit self, id: BlockId) fails NotHeld {
     }
   }
 
+  claim every other: BlockId { other == id or @center(other) == (old self).center(other) }
+  claim same_forecasts(old self, self)
   claim if fails { identical(self, old self) }
 
   proof is_in_stock(self, id)
@@ -125,6 +131,7 @@ pub fn Inventory.mark(edit self, number: Number, status: Status) fails NotHeld {
     @has(number, status) and differs_only_at(old self, self, number, status)
   }
 
+  claim same_centers(old self, self) and same_forecasts(old self, self)
   claim if fails { identical(self, old self) }
 
   @set(number, status, true)
@@ -138,6 +145,7 @@ pub fn Inventory.unmark(edit self, number: Number, status: Status) fails NotHeld
     not @has(number, status) and differs_only_at(old self, self, number, status)
   }
 
+  claim same_centers(old self, self) and same_forecasts(old self, self)
   claim if fails { identical(self, old self) }
 
   @set(number, status, false)

@@ -23,6 +23,14 @@ NegativeForecast is Shown {
 
 // Puts a block in a center, and takes it out of any other. Names are compared exactly.
 pub fn Inventory.set_center(edit self, id: BlockId, center: Str) fails NotHeld | EmptyName {
+  claim fails == (not (old self).holds(id) or center.is_empty())
+  claim (fails NotHeld { .. }) == not (old self).holds(id)
+  claim if fails NotHeld { block } { block == id }
+  claim if fails { identical(self, old self) }
+  claim if succeeds { @center(id) == center }
+  claim every other: BlockId { other == id or @center(other) == (old self).center(other) }
+  claim same_numbers(old self, self) and same_forecasts(old self, self)
+
   proof is_in_stock(self, id)
   proof stock_is_bounded(self, center)
   edit holding = @blocks.get(id) else fail NotHeld { block: id }
@@ -36,6 +44,10 @@ pub fn Inventory.set_center(edit self, id: BlockId, center: Str) fails NotHeld |
 
 // Returns none for a block that hasn't been put in a center.
 pub fn Inventory.center_of(self, id: BlockId) -> Text? fails NotHeld {
+  claim fails == not @holds(id)
+  claim if fails NotHeld { block } { block == id }
+  claim if succeeds { result == @center(id) }
+
   holding = @blocks.get(id) else fail NotHeld { block: id }
   holding.center
 }
@@ -43,12 +55,23 @@ pub fn Inventory.center_of(self, id: BlockId) -> Text? fails NotHeld {
 // Says how many spare numbers a center must keep. That lasts whether or not the center has blocks.
 pub fn Inventory.set_forecast(edit self, center: Str, forecast: Int)
     fails EmptyName | NegativeForecast {
+  claim fails == (center.is_empty() or forecast < 0)
+  claim (fails EmptyName {}) == center.is_empty()
+  claim if fails { identical(self, old self) }
+  claim if succeeds { @forecast(center) == forecast }
+  claim differs_only_in_forecast(old self, self, center)
+
   if center.is_empty() { fail EmptyName {} }
   @forecasts[center] = Forecast.of(forecast) else fail NegativeForecast { forecast }
 }
 
 // Forgets a center's forecast, if it has one. None of its blocks can be donated without one.
 pub fn Inventory.clear_forecast(edit self, center: Str) fails EmptyName {
+  claim fails == center.is_empty()
+  claim if fails { identical(self, old self) }
+  claim if succeeds { @forecast(center) is none }
+  claim differs_only_in_forecast(old self, self, center)
+
   if center.is_empty() { fail EmptyName {} }
   @forecasts.swap_remove(center)
 }
@@ -73,4 +96,35 @@ fn take_from_stock(edit stocks: Map<Text, Stock>, center: Str, spare: Size) {
   stock.blocks -= 1
   stock.spare -= spare
   if stock.blocks == 0 { stocks.swap_remove(center) }  // Only a center with a block has an entry.
+}
+
+// The claims about centers are written in terms of these definitions.
+
+pub spec fn Inventory.center(self, id: BlockId) -> Text? {
+  if @blocks.get(id) is some(holding) { holding.center } else { none }
+}
+
+pub spec fn Inventory.forecast(self, center: Text) -> Int? {
+  if @forecasts.get(center) is some(forecast) { forecast } else { none }
+}
+
+// Both inventories hold the same blocks, and agree on every status of every number.
+pub spec fn same_numbers(before: Inventory, after: Inventory) -> Bool {
+  (every id: BlockId { after.holds(id) == before.holds(id) }) and every number: Number {
+    every status: Status { after.has(number, status) == before.has(number, status) }
+  }
+}
+
+pub spec fn same_centers(before: Inventory, after: Inventory) -> Bool {
+  every id: BlockId { after.center(id) == before.center(id) }
+}
+
+pub spec fn same_forecasts(before: Inventory, after: Inventory) -> Bool {
+  every center: Text { after.forecast(center) == before.forecast(center) }
+}
+
+pub spec fn differs_only_in_forecast(before: Inventory, after: Inventory, center: Text) -> Bool {
+  same_numbers(before, after) and same_centers(before, after) and every other: Text {
+    other == center or after.forecast(other) == before.forecast(other)
+  }
 }
