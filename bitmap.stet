@@ -48,7 +48,13 @@ pub fn Bitmap.complement(self) -> Bitmap {
   Bitmap { bits: @bits.bit_xor(every_position) }
 }
 
-pub fn Bitmap.is_empty(self) -> Bool { @bits == u128.zero }
+pub fn Bitmap.is_empty(self) -> Bool {
+  claim if result {
+    every position in 0..slice_size { not @has(position) }
+  }
+
+  @bits == u128.zero
+}
 
 pub fn Bitmap.count(self) -> Int {
   claim result == range_list(0, slice_size).count(position => @has(position))

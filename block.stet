@@ -71,11 +71,17 @@ pub fn Block.spare_count(self) -> Size {
 
 // Lists the numbers that are assigned or ported out, in ascending order.
 pub fn Block.contaminating_offsets(self) -> List<Offset> {
+  claim @lists_contaminating(result, block_size)
+
   var offsets = List<Offset>()
   for index, slice in @slices {
+    invariant @lists_contaminating(offsets, index * slice_size)
+
     bitmap = slice.contaminating()
     if bitmap.is_empty() { continue }  // In a block that's donated, most slices are.
     for position in 0..slice_size {
+      invariant @lists_contaminating(offsets, index * slice_size + position)
+
       if bitmap.has(position) { offsets.push(index * slice_size + position) }
     }
   }
@@ -99,6 +105,12 @@ fn Hundred.bitmap(self, status: Status) -> edit Bitmap {
 
 pub spec fn Block.contaminating_below(self, end: Int) -> Int {
   range_list(0, end).count(offset => @holds(offset, :assigned) or @holds(offset, :ported_out))
+}
+
+pub spec fn Block.lists_contaminating(self, offsets: [Offset], end: Int) -> Bool {
+  offsets.strictly_sorted((a, b) => a < b) and every offset: Offset {
+    offsets.has(offset) == (offset < end and (@has(offset, :assigned) or @has(offset, :ported_out)))
+  }
 }
 
 pub spec fn Block.aging_below(self, end: Int) -> Int {

@@ -61,16 +61,38 @@ pub fn Inventory.donate(edit self, id: BlockId) -> Handover fails Refusal {
 
 // Lists the numbers to hand over with a block, whether or not it could be donated.
 pub fn Inventory.handover(self, id: BlockId) -> Handover fails NotHeld {
+  claim fails == not @holds(id)
+  claim if fails NotHeld { block } { block == id }
+  claim if succeeds { @is_handover_of(id, result) }
+
   holding = @blocks.get(id) else fail NotHeld { block: id }
   handover_of(id, holding.block)
 }
 
 fn handover_of(id: BlockId, block: Block) -> Handover {
+  claim lists_offsets(id, block, result.ported_out, result.port_back, block_size)
+
+  offsets = block.contaminating_offsets()
   var ported_out = List<Number>(), port_back = List<Number>()
-  for offset in block.contaminating_offsets() {
+  for at, offset in offsets {
+    invariant lists_offsets(id, block, ported_out, port_back, offsets.get(at) else block_size)
+
     number = Number(Int(id) * block_size + offset)
     if block.has(offset, :ported_out) { ported_out.push(number) } else { port_back.push(number) }
   }
 
   Handover { ported_out, port_back }
+}
+
+// The claims above are written in terms of these definitions.
+
+pub spec fn Inventory.is_handover_of(self, id: BlockId, handover: Handover) -> Bool {
+  handover.ported_out.strictly_sorted((a, b) => a < b)
+    and handover.port_back.strictly_sorted((a, b) => a < b)
+    and every number: Number {
+      is_ported_out = block_of(number) == id and @has(number, :ported_out)
+      is_assigned = block_of(number) == id and @has(number, :assigned)
+      handover.ported_out.has(number) == is_ported_out
+        and handover.port_back.has(number) == (is_assigned and not is_ported_out)
+    }
 }
