@@ -260,6 +260,10 @@ pub spec fn Inventory.aging_numbers(self, id: BlockId) -> Int {
   range_list(0, 1000).count(offset => @has_at(id, offset, :aging))
 }
 
+pub spec fn Inventory.qualifies(self, id: BlockId) -> Bool {
+  @holds(id) and @contaminating_numbers(id) <= 100 and @aging_numbers(id) == 0
+}
+
 pub spec fn Inventory.has_no_aging(self, id: BlockId) -> Bool {
   every number: Number {
     if block_of(number) == id { not @has(number, :aging) }

@@ -108,6 +108,33 @@ pub spec fn Inventory.forecast(self, center: Text) -> Int? {
   if @forecasts.get(center) is some(forecast) { forecast } else { none }
 }
 
+// These count afresh each time, one number at a time, and don't look at the running totals.
+
+pub spec fn Inventory.blocks_in(self, center: Text) -> Int {
+  @blocks.keys().count(id => @center(id) == center)
+}
+
+pub spec fn Inventory.spare_in(self, center: Text) -> Int {
+  @blocks.keys().sum(id => if @center(id) == center { @spare_numbers(id) } else { 0 })
+}
+
+pub spec fn Inventory.spare_numbers(self, id: BlockId) -> Int {
+  range_list(0, 1000).count(offset => @is_spare_at(id, offset))
+}
+
+pub spec fn Inventory.is_spare_at(self, id: BlockId, offset: Int) -> Bool {
+  not @has_at(id, offset, :assigned)
+    and not @has_at(id, offset, :ported_out)
+    and not @has_at(id, offset, :aging)
+}
+
+// Whether a center would still have a block and its forecast, with so many fewer blocks and spares.
+pub spec fn Inventory.can_lose(self, center: Text, blocks: Int, spare: Int) -> Bool {
+  @forecast(center) is some(needed)
+    and @blocks_in(center) - blocks >= 1
+    and @spare_in(center) - spare >= needed
+}
+
 // Both inventories hold the same blocks, and agree on every status of every number.
 pub spec fn same_numbers(before: Inventory, after: Inventory) -> Bool {
   (every id: BlockId { after.holds(id) == before.holds(id) }) and every number: Number {

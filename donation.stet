@@ -39,6 +39,25 @@ Refusal is Shown {
 // Checks a block as things stand now, whether or not it was proposed. If it may go, this forgets
 // the block and its records, and returns its numbers to hand over.
 pub fn Inventory.donate(edit self, id: BlockId) -> Handover fails Refusal {
+  // The pool gets no block that it mustn't, and no center is left without numbers for a customer.
+  claim if succeeds { (old self).qualifies(id) and (old self).has_no_aging(id) }
+  claim if succeeds {
+    (old self).center(id) is some(center)
+      and @blocks_in(center) >= 1
+      and @forecast(center) is some(needed)
+      and @spare_in(center) >= needed
+  }
+
+  claim succeeds == (old self).can_donate(id)
+  claim if fails Refusal { block, reason } {
+    block == id and (old self).is_first_reason(id, reason)
+  }
+
+  claim if fails { identical(self, old self) }
+  claim if succeeds {
+    (old self).is_handover_of(id, result) and lacks_only(old self, self, id)
+  }
+
   holding = @blocks.get(id) else fail Refusal { block: id, reason: :not_held }
   assessment = @assess_held(id, holding.block)
   if not assessment.is_eligible() { fail Refusal { block: id, reason: :unqualified(assessment) } }
@@ -46,6 +65,8 @@ pub fn Inventory.donate(edit self, id: BlockId) -> Handover fails Refusal {
   center = holding.center else fail Refusal { block: id, reason: :no_center }
   forecast = @forecasts.get(center) else fail Refusal { block: id, reason: :no_forecast }
   proof is_in_stock(self, id)
+  proof stock_is_exact(self, center)
+  proof spare_agrees(self, id, holding.block)
   stock = @stocks[center]
   if stock.blocks == 1 { fail Refusal { block: id, reason: :last_block } }
 
@@ -55,7 +76,9 @@ pub fn Inventory.donate(edit self, id: BlockId) -> Handover fails Refusal {
 
   handover = handover_of(id, holding.block)
   take_from_stock(edit @stocks, center, spare)
+  spec name = center
   @blocks.swap_remove(id)
+  proof stock_is_exact(self, name)
   handover
 }
 
@@ -85,6 +108,38 @@ fn handover_of(id: BlockId, block: Block) -> Handover {
 }
 
 // The claims above are written in terms of these definitions.
+
+pub spec fn Inventory.can_donate(self, id: BlockId) -> Bool {
+  @qualifies(id) and @center(id) is some(center) and @can_lose(center, 1, @spare_numbers(id))
+}
+
+pub spec fn Inventory.is_first_reason(self, id: BlockId, reason: Reason) -> Bool {
+  if not @holds(id) { return reason is :not_held }
+  if not @qualifies(id) {
+    return reason is :unqualified(it) and it.block == id and @is_described_by(it)
+  }
+
+  center = @center(id) else return reason is :no_center
+  needed = @forecast(center) else return reason is :no_forecast
+  if @blocks_in(center) == 1 { return reason is :last_block }
+  reason is :short(count)
+    and count > 0
+    and count == needed - (@spare_in(center) - @spare_numbers(id))
+}
+
+// One block and its records have gone, and nothing else has changed.
+pub spec fn lacks_only(before: Inventory, after: Inventory, id: BlockId) -> Bool {
+  (every other: BlockId {
+    after.holds(other) == (other != id and before.holds(other))
+      and after.center(other) == if other == id { none } else { before.center(other) }
+  })
+    and same_forecasts(before, after)
+    and every number: Number {
+      every status: Status {
+        after.has(number, status) == (block_of(number) != id and before.has(number, status))
+      }
+    }
+}
 
 pub spec fn Inventory.is_handover_of(self, id: BlockId, handover: Handover) -> Bool {
   handover.ported_out.strictly_sorted((a, b) => a < b)

@@ -96,3 +96,28 @@ proof fn spare_changes_at(before: Block, after: Block, offset: Offset, end: Int)
 
   if end > 0 { spare_changes_at(before, after, offset, end - 1) }
 }
+
+proof fn spare_agrees(inventory: Inventory, id: BlockId, block: Block) {
+  require inventory.blocks.get(id)?.block == block
+  claim inventory.spare_numbers(id) == block.spare_below(block_size)
+
+  prove every offset in 0..block_size {
+    every status: Status {
+      inventory.has_at(id, offset, status) == block.holds(offset, status)
+    }
+  }
+}
+
+proof fn stock_is_exact(inventory: Inventory, center: Text) {
+  claim counted(inventory.stocks, center).blocks == inventory.blocks_in(center)
+  claim counted(inventory.stocks, center).spare == inventory.spare_in(center)
+  claim inventory.stocks.has(center) == (inventory.blocks_in(center) > 0)
+
+  prove is_counted(inventory.stocks, inventory.blocks, center)
+  prove every entry in inventory.blocks.entry_list() {
+    inventory.center(entry.key) == entry.value.center
+      and inventory.spare_numbers(entry.key) == entry.value.block.spare_below(block_size)
+  } by {
+    spare_agrees(inventory, entry.key, entry.value.block)
+  }
+}
