@@ -7,7 +7,7 @@ must be proved
 must not panic
 must terminate
 
-part centers, donation, proposal, proofs/blockdonation, proofs/centers
+part centers, donation, proposal, proofs/blockdonation, proofs/centers, proofs/proposal
 
 import ./block as thousand { Block, Offset, block_size }
 

@@ -23,9 +23,21 @@ type Candidate { assessment: Assessment, spare: Size }
 
 // Picks the blocks to donate in each center. The proposal is a snapshot, and changes nothing.
 pub fn Inventory.propose(self) -> Proposal {
+  claim every center in result.centers { @is_right(center) }
+  claim every name: Text {
+    result.centers.any(it => it.name == name) == @knows_center(name)
+  }
+
+  claim result.centers.strictly_sorted((a, b) => a.name < b.name)
+  claim @lists_unplaced(result.unplaced)
+
   candidates = @candidates_by_center()
+  names = @center_names()
   var centers = List<CenterProposal>()
-  for name in @center_names() {
+  for at, name in names {
+    invariant centers.size == at and every i in 0..at { centers[i].name == names[i] }
+    invariant every center in centers { @is_right(center) }
+
     centers.push(@propose_for(name, candidates.get(name) else []))
   }
 
@@ -33,10 +45,42 @@ pub fn Inventory.propose(self) -> Proposal {
 }
 
 fn Inventory.propose_for(self, name: Str, candidates: [Candidate]) -> CenterProposal {
+  proved require @are_candidates(name, candidates)
+  claim result.name == name and @is_right(result)
+
   forecast = @forecasts.get(name)
   stock = @stocks.get(name) else Stock {}
+  queue = candidates.sorted_by(it => turn_of(it.assessment))
+  proof stock_is_exact(self, name)
+  prove @are_candidates(name, queue)
+  prove queue.strictly_sorted((a, b) => is_tried_before(a.assessment, b.assessment))
+
   var left = stock, picked = List<Assessment>(), kept = List<Assessment>()
-  for candidate in candidates.sorted_by(it => turn_of(it.assessment)) {
+  for at, candidate in queue {
+    invariant left.blocks == stock.blocks - picked.size
+      and left.spare == stock.spare - @spare_among(picked)
+    invariant picked.is_empty() or @can_lose(name, picked.size, @spare_among(picked))
+    invariant every it in picked { @is_candidate(name, it) }
+    invariant every it in kept { @is_candidate(name, it) }
+    invariant every it in picked {
+      every i in at..queue.size {
+        is_tried_before(it, queue[i].assessment) and it.block != queue[i].assessment.block
+      }
+    }
+
+    invariant every it in kept {
+      every i in at..queue.size {
+        is_tried_before(it, queue[i].assessment) and it.block != queue[i].assessment.block
+      }
+    }
+
+    invariant every i in 0..at {
+      lists(picked, queue[i].assessment.block) != lists(kept, queue[i].assessment.block)
+    }
+
+    invariant picked.all_distinct(it => it.block) and kept.all_distinct(it => it.block)
+    invariant every it in kept { @is_passed_over(name, picked, it) }
+
     if forecast is some(needed) and left.blocks > 1 and left.spare - candidate.spare >= needed {
       left = Stock { blocks: left.blocks - 1, spare: left.spare - candidate.spare }
       picked.push(candidate.assessment)
@@ -47,21 +91,9 @@ fn Inventory.propose_for(self, name: Str, candidates: [Candidate]) -> CenterProp
 
   picked.sort_by(it => it.block)
   kept.sort_by(it => it.block)
-  shortfall = if forecast is some(needed) and needed > stock.spare {
-    needed - stock.spare
-  } else {
-    0
-  }
-
-  CenterProposal {
-    name,
-    forecast,
-    spare: stock.spare,
-    spare_after: left.spare,
-    shortfall,
-    picked,
-    kept,
-  }
+  spare = stock.spare
+  shortfall = if forecast is some(needed) and needed > spare { needed - spare } else { 0 }
+  CenterProposal { name, forecast, spare, spare_after: left.spare, shortfall, picked, kept }
 }
 
 // The least contaminated block is tried first, and the highest id among equals.
@@ -70,29 +102,123 @@ fn turn_of(assessment: Assessment) -> (Int, Int) {
 }
 
 fn Inventory.center_names(self) -> List<Text> {
-  without_blocks = @forecasts.keys().filter(name => not @stocks.has(name))
-  (@stocks.keys() + without_blocks).sorted()
+  claim every name: Text { result.has(name) == @knows_center(name) } by {
+    stock_is_exact(self, name)
+  }
+
+  claim result.strictly_sorted((a, b) => a < b)
+
+  Set.of(@stocks.keys() + @forecasts.keys()).keys().sorted()
 }
 
 fn Inventory.candidates_by_center(self) -> Map<Text, List<Candidate>> {
+  claim every name: Text { @are_candidates(name, result.get(name) else []) }
+
   var candidates = Map<Text, List<Candidate>>()
   for id, holding in @blocks {
+    invariant every name: Text { @are_sound(name, candidates.get(name) else []) }
+    invariant every name: Text {
+      every done: BlockId {
+        names_block(candidates.get(name) else [], done)
+          == (@center(done) == name and @qualifies(done) and not _rest.has(done))
+      }
+    }
+
     center = holding.center else continue
     assessment = @assess_held(id, holding.block)
     if not assessment.is_eligible() { continue }
-    candidates.get_or_insert(center, [])
-      .push(Candidate { assessment, spare: holding.block.spare_count() })
+
+    proof spare_agrees(self, id, holding.block)
+    candidate = Candidate { assessment, spare: holding.block.spare_count() }
+    candidates.get_or_insert(center, []).push(candidate)
   }
 
   candidates
 }
 
 fn Inventory.unplaced(self) -> List<Assessment> {
+  claim @lists_unplaced(result)
+
   var unplaced = List<Assessment>()
   for id, holding in @blocks {
+    invariant every done: BlockId {
+      lists(unplaced, done) == (@holds(done) and @center(done) is none and not _rest.has(done))
+    }
+
+    invariant unplaced.all_distinct(it => it.block)
+
     if holding.center is none { unplaced.push(@assess_held(id, holding.block)) }
   }
 
   unplaced.sort_by(it => it.block)
   unplaced
+}
+
+// The claims above are written in terms of these definitions.
+
+pub spec fn Inventory.is_right(self, center: CenterProposal) -> Bool {
+  @has_exact_figures(center)
+    and @lists_qualifying(center)
+    and (center.picked.is_empty()
+      or @can_lose(center.name, center.picked.size, @spare_among(center.picked)))
+    and every kept in center.kept { @is_passed_over(center.name, center.picked, kept) }
+}
+
+pub spec fn Inventory.has_exact_figures(self, center: CenterProposal) -> Bool {
+  center.forecast == @forecast(center.name)
+    and center.spare == @spare_in(center.name)
+    and center.spare_after == center.spare - @spare_among(center.picked)
+    and center.shortfall == max((center.forecast else 0) - center.spare, 0)
+}
+
+// Each of the center's qualifying blocks is picked or kept, just once, and no other block is.
+pub spec fn Inventory.lists_qualifying(self, center: CenterProposal) -> Bool {
+  is_ascending(center.picked)
+    and is_ascending(center.kept)
+    and (every it in center.picked { @is_candidate(center.name, it) })
+    and (every it in center.kept { @is_candidate(center.name, it) })
+    and every id: BlockId {
+      if @center(id) == center.name and @qualifies(id) {
+        lists(center.picked, id) != lists(center.kept, id)
+      }
+    }
+}
+
+pub spec fn Inventory.is_candidate(self, center: Text, assessment: Assessment) -> Bool {
+  @center(assessment.block) == center
+    and @qualifies(assessment.block)
+    and @is_described_by(assessment)
+}
+
+// The center couldn't lose this block as well as the picks that were tried before it.
+pub spec fn Inventory.is_passed_over(
+  self,
+  center: Text,
+  picked: [Assessment],
+  kept: Assessment,
+) -> Bool {
+  blocks = picked.count(pick => is_tried_before(pick, kept))
+  spare =
+    picked.sum(pick => if is_tried_before(pick, kept) { @spare_numbers(pick.block) } else { 0 })
+  not @can_lose(center, blocks + 1, spare + @spare_numbers(kept.block))
+}
+
+pub spec fn is_tried_before(a: Assessment, b: Assessment) -> Bool {
+  a.contamination < b.contamination or a.contamination == b.contamination and a.block > b.block
+}
+
+pub spec fn Inventory.spare_among(self, assessments: [Assessment]) -> Int {
+  assessments.sum(it => @spare_numbers(it.block))
+}
+
+pub spec fn Inventory.knows_center(self, name: Text) -> Bool {
+  @blocks_in(name) > 0 or @forecast(name) is not none
+}
+
+pub spec fn Inventory.lists_unplaced(self, assessments: [Assessment]) -> Bool {
+  is_ascending(assessments)
+    and (every it in assessments { @is_described_by(it) })
+    and every id: BlockId {
+      lists(assessments, id) == (@holds(id) and @center(id) is none)
+    }
 }
