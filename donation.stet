@@ -58,6 +58,8 @@ pub fn Inventory.donate(edit self, id: BlockId) -> Handover fails Refusal {
     (old self).is_handover_of(id, result) and lacks_only(old self, self, id)
   }
 
+  claim if succeeds { totals_lack_only(old self, self, id) }
+
   holding = @blocks.get(id) else fail Refusal { block: id, reason: :not_held }
   assessment = @assess_held(id, holding.block)
   if not assessment.is_eligible() { fail Refusal { block: id, reason: :unqualified(assessment) } }
@@ -76,9 +78,9 @@ pub fn Inventory.donate(edit self, id: BlockId) -> Handover fails Refusal {
 
   handover = handover_of(id, holding.block)
   take_from_stock(edit @stocks, center, spare)
-  spec name = center
   @blocks.swap_remove(id)
-  proof stock_is_exact(self, name)
+  prove every name: Text { is_counted(@stocks, @blocks, name) }
+  proof totals_follow_stock(old self, self, id)
   handover
 }
 
@@ -139,6 +141,19 @@ pub spec fn lacks_only(before: Inventory, after: Inventory, id: BlockId) -> Bool
         after.has(number, status) == (block_of(number) != id and before.has(number, status))
       }
     }
+}
+
+pub spec fn totals_lack_only(before: Inventory, after: Inventory, id: BlockId) -> Bool {
+  every center: Text {
+    (blocks, spare) = if before.center(id) == center {
+      (1, before.spare_numbers(id))
+    } else {
+      (0, 0)
+    }
+
+    after.blocks_in(center) == before.blocks_in(center) - blocks
+      and after.spare_in(center) == before.spare_in(center) - spare
+  }
 }
 
 pub spec fn Inventory.is_handover_of(self, id: BlockId, handover: Handover) -> Bool {

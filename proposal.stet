@@ -52,35 +52,15 @@ fn Inventory.propose_for(self, name: Str, candidates: [Candidate]) -> CenterProp
   stock = @stocks.get(name) else Stock {}
   queue = candidates.sorted_by(it => turn_of(it.assessment))
   proof stock_is_exact(self, name)
-  prove @are_candidates(name, queue)
-  prove queue.strictly_sorted((a, b) => is_tried_before(a.assessment, b.assessment))
+  proof queue_is_in_turn(self, name, candidates, queue)
 
   var left = stock, picked = List<Assessment>(), kept = List<Assessment>()
   for at, candidate in queue {
     invariant left.blocks == stock.blocks - picked.size
-      and left.spare == stock.spare - @spare_among(picked)
-    invariant picked.is_empty() or @can_lose(name, picked.size, @spare_among(picked))
-    invariant every it in picked { @is_candidate(name, it) }
-    invariant every it in kept { @is_candidate(name, it) }
-    invariant every it in picked {
-      every i in at..queue.size {
-        is_tried_before(it, queue[i].assessment) and it.block != queue[i].assessment.block
-      }
-    }
+    invariant left.spare == stock.spare - @spare_among(picked)
+    invariant @has_tried(name, queue, at, picked, kept)
 
-    invariant every it in kept {
-      every i in at..queue.size {
-        is_tried_before(it, queue[i].assessment) and it.block != queue[i].assessment.block
-      }
-    }
-
-    invariant every i in 0..at {
-      lists(picked, queue[i].assessment.block) != lists(kept, queue[i].assessment.block)
-    }
-
-    invariant picked.all_distinct(it => it.block) and kept.all_distinct(it => it.block)
-    invariant every it in kept { @is_passed_over(name, picked, it) }
-
+    proof trying_the_next(self, name, queue, at, picked, kept)
     if forecast is some(needed) and left.blocks > 1 and left.spare - candidate.spare >= needed {
       left = Stock { blocks: left.blocks - 1, spare: left.spare - candidate.spare }
       picked.push(candidate.assessment)
@@ -89,11 +69,23 @@ fn Inventory.propose_for(self, name: Str, candidates: [Candidate]) -> CenterProp
     }
   }
 
+  spec in_turn = (picked, kept)
   picked.sort_by(it => it.block)
   kept.sort_by(it => it.block)
   spare = stock.spare
   shortfall = if forecast is some(needed) and needed > spare { needed - spare } else { 0 }
-  CenterProposal { name, forecast, spare, spare_after: left.spare, shortfall, picked, kept }
+  center = CenterProposal {
+    name,
+    forecast,
+    spare,
+    spare_after: left.spare,
+    shortfall,
+    picked,
+    kept,
+  }
+
+  proof order_of_id_is_harmless(self, queue, in_turn.0, in_turn.1, center)
+  center
 }
 
 // The least contaminated block is tried first, and the highest id among equals.
@@ -159,9 +151,18 @@ fn Inventory.unplaced(self) -> List<Assessment> {
 pub spec fn Inventory.is_right(self, center: CenterProposal) -> Bool {
   @has_exact_figures(center)
     and @lists_qualifying(center)
-    and (center.picked.is_empty()
-      or @can_lose(center.name, center.picked.size, @spare_among(center.picked)))
-    and every kept in center.kept { @is_passed_over(center.name, center.picked, kept) }
+    and @follows_the_rule(center.name, center.picked, center.kept)
+}
+
+// The center can lose all the picked blocks together, and each kept one had to be passed over.
+pub spec fn Inventory.follows_the_rule(
+  self,
+  center: Text,
+  picked: [Assessment],
+  kept: [Assessment],
+) -> Bool {
+  (picked.is_empty() or @can_lose(center, picked.size, @spare_among(picked)))
+    and every it in kept { @is_passed_over(center, picked, it) }
 }
 
 pub spec fn Inventory.has_exact_figures(self, center: CenterProposal) -> Bool {

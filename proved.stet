@@ -1,7 +1,12 @@
 // Rules that no single function of the package is responsible for. This file is only here for its
 // proofs, and the package's users can't import it.
 
-import ./blockdonation { BlockId, Inventory, Number, Status, lists }
+part proofs/following
+
+import ./blockdonation {
+  Assessment, BlockId, CenterProposal, Inventory, Number, Refusal, Status, is_tried_before,
+  lacks_only, lists, totals_lack_only,
+}
 
 // The figures are spelled out, so that a slip in the package's limit can't change them too.
 
@@ -49,4 +54,49 @@ pub proof fn assess_agrees_with_the_plan(inventory: Inventory, id: BlockId) {
       inventory.plan().withheld.has(assessment)
     }
   }
+}
+
+// If nothing else changes, all the picked blocks can be donated, in any order, and then none of the
+// kept ones can.
+pub fn follow_the_proposal(
+  edit inventory: Inventory,
+  centers: [CenterProposal],
+  order: [Assessment],
+) fails Refusal {
+  proved require inventory.propose() returns _ and inventory.propose().centers == centers
+  proved require has_each_pick_once(order, centers)
+  claim succeeds
+  claim every center in centers {
+    every kept in center.kept { not inventory.can_donate(kept.block) }
+  }
+
+  spec start = inventory
+  prove every center in centers { ends_as_proposed(start, order, center) } by {
+    picks_add_up(start, centers, order, center)
+  }
+
+  for at, pick in order {
+    invariant has_donated(start, inventory, order[..at])
+
+    spec before = inventory
+    proof next_can_go(start, inventory, centers, order, at)
+    _ = inventory.donate(pick.block)
+    proof one_more_gone(start, before, inventory, order, at)
+  }
+
+  prove every center in centers {
+    every kept in center.kept { not inventory.can_donate(kept.block) }
+  } by {
+    kept_must_stay(start, inventory, order, center, kept)
+  }
+}
+
+pub spec fn has_each_pick_once(order: [Assessment], centers: [CenterProposal]) -> Bool {
+  order.all_distinct(it => it.block)
+    and (every it in order {
+      any center in centers { center.picked.has(it) }
+    })
+    and every center in centers {
+      every pick in center.picked { order.has(pick) }
+    }
 }

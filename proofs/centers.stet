@@ -108,9 +108,13 @@ proof fn spare_agrees(inventory: Inventory, id: BlockId, block: Block) {
   }
 }
 
+spec fn has_exact_stock(inventory: Inventory, center: Text) -> Bool {
+  stock = counted(inventory.stocks, center)
+  stock.blocks == inventory.blocks_in(center) and stock.spare == inventory.spare_in(center)
+}
+
 proof fn stock_is_exact(inventory: Inventory, center: Text) {
-  claim counted(inventory.stocks, center).blocks == inventory.blocks_in(center)
-  claim counted(inventory.stocks, center).spare == inventory.spare_in(center)
+  claim has_exact_stock(inventory, center)
   claim inventory.stocks.has(center) == (inventory.blocks_in(center) > 0)
 
   prove is_counted(inventory.stocks, inventory.blocks, center)
@@ -119,5 +123,19 @@ proof fn stock_is_exact(inventory: Inventory, center: Text) {
       and inventory.spare_numbers(entry.key) == entry.value.block.spare_below(block_size)
   } by {
     spare_agrees(inventory, entry.key, entry.value.block)
+  }
+}
+
+proof fn totals_follow_stock(before: Inventory, after: Inventory, id: BlockId) {
+  require before.center(id) is some(center)
+    and counted(before.stocks, center).blocks > 1
+    and changes_by(before.stocks, after.stocks, center, -1, -before.spare_numbers(id))
+  claim totals_lack_only(before, after, id)
+
+  prove every name: Text {
+    has_exact_stock(before, name) and has_exact_stock(after, name)
+  } by {
+    stock_is_exact(before, name)
+    stock_is_exact(after, name)
   }
 }
