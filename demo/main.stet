@@ -1,6 +1,6 @@
-// Plans a small carrier's donation, and returns the blocks that qualify.
+// Plans a small carrier's donation, and returns the blocks that its rate center can spare.
 
-import blockdonation { Inventory, Number, Status }
+import blockdonation { BlockId, Inventory, Number, Status }
 
 fn mark_all(edit inventory: Inventory, first: Number, last: Number, status: Status) {
   for number in first..=last { inventory.mark(number, status) }
@@ -27,13 +27,21 @@ fn main() {
   inventory.mark(212_555_4321, :aging)
   inventory.unmark(212_555_4321, :assigned)
 
-  plan = inventory.plan()
-  for offer in plan.offered {
-    Console.print("return {offer.block}: contamination {offer.contamination}")
-    inventory.remove_block(offer.block)
+  // The last two blocks have 1,869 spare numbers, which covers the forecast.
+  for id in BlockId(212_555_1)..=BlockId(212_555_4) { inventory.set_center(id, "NEW YORK") }
+  inventory.set_forecast("NEW YORK", 1500)
+
+  for center in inventory.propose().centers {
+    for pick in center.picked {
+      handover = inventory.donate(pick.block)
+      Console.print("return {pick.block}: contamination {pick.contamination}")
+      Console.print(
+        "       {handover.ported_out.size} ported out, {handover.port_back.size} to port back"
+      )
+    }
   }
 
-  for kept in plan.withheld {
+  for kept in inventory.plan().withheld {
     obstacles = "{kept.excess} over the limit, {kept.aging} in aging"
     Console.print("keep   {kept.block}: contamination {kept.contamination}, {obstacles}")
   }
