@@ -36,7 +36,6 @@ pub fn Inventory.propose(self) -> Proposal {
   var centers = List<CenterProposal>()
   for at, name in names {
     invariant centers.size == at and every i in 0..at { centers[i].name == names[i] }
-    invariant every center in centers { @is_right(center) }
 
     centers.push(@propose_for(name, candidates.get(name) else []))
   }

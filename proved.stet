@@ -76,6 +76,7 @@ pub fn follow_the_proposal(
   }
 
   for at, pick in order {
+    // Each center has lost just its own picks so far, which are no more than it can spare in all.
     invariant has_donated(start, inventory, order[..at])
 
     spec before = inventory

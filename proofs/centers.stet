@@ -52,8 +52,6 @@ spec fn is_bounded(stock: Stock) -> Bool {
 
 proof fn stock_is_bounded(inventory: Inventory, center: Text) {
   claim is_bounded(counted(inventory.stocks, center))
-
-  prove is_counted(inventory.stocks, inventory.blocks, center)
 }
 
 proof fn is_in_stock(inventory: Inventory, id: BlockId) {
@@ -66,9 +64,7 @@ proof fn is_in_stock(inventory: Inventory, id: BlockId) {
 
   holding = inventory.blocks.get(id) else return
   center = holding.center else return
-  stock_is_bounded(inventory, center)
   rest = without_block(inventory.blocks, id)
-  prove recount_blocks(rest, center) == recount_blocks(inventory.blocks, center) - 1
   prove recount_spare(rest, center)
     == recount_spare(inventory.blocks, center) - spare_for(holding, center)
 }
@@ -100,12 +96,6 @@ proof fn spare_changes_at(before: Block, after: Block, offset: Offset, end: Int)
 proof fn spare_agrees(inventory: Inventory, id: BlockId, block: Block) {
   require inventory.blocks.get(id)?.block == block
   claim inventory.spare_numbers(id) == block.spare_below(block_size)
-
-  prove every offset in 0..block_size {
-    every status: Status {
-      inventory.has_at(id, offset, status) == block.holds(offset, status)
-    }
-  }
 }
 
 spec fn has_exact_stock(inventory: Inventory, center: Text) -> Bool {

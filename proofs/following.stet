@@ -56,16 +56,6 @@ proof fn same_members_are_permuted(a: [Assessment], b: [Assessment]) {
   require a.all_distinct(it => it.block), b.all_distinct(it => it.block)
   require every it in a { b.has(it) }, every it in b { a.has(it) }
   claim is_permutation(a, b)
-
-  prove every it in a + b { a.count_of(it) == 1 and b.count_of(it) == 1 } by {
-    occurs_once(a, it)
-    occurs_once(b, it)
-  }
-}
-
-proof fn occurs_once(list: [Assessment], item: Assessment) {
-  require list.all_distinct(it => it.block)
-  claim list.count_of(item) == if list.has(item) { 1 } else { 0 }
 }
 
 proof fn next_can_go(
@@ -133,7 +123,6 @@ proof fn kept_must_stay(
   require center.kept.has(kept)
   claim not now.can_donate(kept.block)
 
-  prove start.is_passed_over(center.name, center.picked, kept)
   prove center.picked.sum(pick => if is_tried_before(pick, kept) {
     start.spare_numbers(pick.block)
   } else {

@@ -92,9 +92,6 @@ proof fn trying_the_next(
     inventory.has_tried(center, queue, at + 1, picked, kept + [next])
   }
 
-  prove shares_out(queue, at, picked, kept) and inventory.follows_the_rule(center, picked, kept)
-  prove every it in picked { is_tried_before(it, next) and it.block != next.block }
-  prove every it in kept { is_tried_before(it, next) and it.block != next.block }
   sharing_out_the_next(queue, at, picked, kept)
   deciding_the_next(inventory, center, picked, kept, next)
 }
@@ -156,6 +153,4 @@ proof fn order_of_id_is_harmless(
   prove every id: BlockId {
     lists(center.picked, id) == lists(picked, id) and lists(center.kept, id) == lists(kept, id)
   }
-
-  prove every it in kept { inventory.is_passed_over(center.name, center.picked, it) }
 }
