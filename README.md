@@ -1,6 +1,6 @@
 # blockdonation
 
-A Stet package that tracks a carrier's telephone numbers, and works out which thousand-blocks it may return to the pool. A block qualifies if at most 100 of its numbers are assigned or ported out, and none is in aging.
+A Stet package that tracks a carrier's telephone numbers, and works out which thousand-blocks it may return to the pool. A block qualifies if at most 100 of its numbers are assigned or ported out, and none is in aging. Numbers can only be used in their own rate center, so the package also picks the blocks that each center can spare, and checks each one again as it's donated.
 
 Add it to your project with `stet add PATH/TO/THIS/FOLDER telecom/blockdonation`, and then:
 
@@ -17,19 +17,32 @@ fn main() {
 
   plan = inventory.plan()
   for offer in plan.offered {
-    Console.print("return {offer.block}: contamination {offer.contamination}")
+    Console.print("{offer.block} qualifies: contamination {offer.contamination}")
   }
 
   for kept in plan.withheld {
     Console.print("keep {kept.block}: {kept.excess} over the limit, {kept.aging} in aging")
+  }
+
+  inventory.set_center(212_555_4, "NEW YORK")
+  inventory.set_center(212_555_5, "NEW YORK")
+  inventory.set_forecast("NEW YORK", 500)
+  for center in inventory.propose().centers {
+    Console.print("{center.name}: {center.spare} spare, {center.spare_after} after donating")
+    for pick in center.picked {
+      handover = inventory.donate(pick.block)
+      Console.print("donated {pick.block}: {handover.ported_out.size} ported out")
+    }
   }
 }
 ```
 
 That prints:
 
-    return 2125554: contamination 1
+    2125554 qualifies: contamination 1
     keep 2125555: 0 over the limit, 1 in aging
+    NEW YORK: 1998 spare, 999 after donating
+    donated 2125554: 1 ported out
 
 [demo/main.stet](demo/main.stet) is a longer program to start from.
 
@@ -38,17 +51,48 @@ A `Number` is a telephone number's digits, and a `BlockId` is all but the last t
 
 | Method of `Inventory` | What it does |
 |-|-|
-| `add_block(id)` | Records that the carrier holds a block. A block that's already held keeps its records. |
-| `remove_block(id)` | Forgets a block and its records, whether or not it qualifies. |
+| `add_block(id)` | Records that the carrier holds a block. A new block has no center, and one that's already held keeps its center and its records. |
+| `remove_block(id)` | Forgets a block and its records, with no checks. It's for correcting mistakes. |
 | `holds(id)` | Says whether the block is in the inventory. |
 | `mark(number, status)`, `unmark(number, status)` | Sets or clears `:assigned`, `:ported_out` or `:aging`, and leaves the other two alone. Doing it twice is the same as once. |
 | `has(number, status)` | Says whether the number has that status. |
 | `assess(id)` | Returns one block's `Assessment`. |
-| `plan()` | Returns every block's `Assessment`, in the lists `offered` and `withheld`, each in order of block id. |
+| `plan()` | Returns every block's `Assessment`, in the lists `offered` and `withheld`, each in order of block id. It takes no notice of centers. |
+| `set_center(id, name)`, `center_of(id)` | Puts a block in a rate center or moves it, and says where it is, if anywhere. A name is any text but the empty one, compared exactly. |
+| `set_forecast(name, count)`, `clear_forecast(name)` | Sets or clears how many spare numbers a center must keep. A forecast lasts whether or not its center has blocks. |
+| `propose()` | Returns a `Proposal` of the blocks to donate, and changes nothing. |
+| `handover(id)` | Returns a `Handover`, with two ascending lists of the block's numbers: `ported_out`, and `port_back`, which are assigned but not ported out. |
+| `donate(id)` | Checks the block as things stand, whether or not it was proposed. Then it forgets the block and its records, and returns its `Handover`. |
 
 An `Assessment` has the `block`, its `contamination`, the `excess` of that over `contamination_limit` (100), how many numbers are in `aging`, and `is_eligible()`.
 
-`remove_block`, `mark`, `unmark` and `assess` fail with `NotHeld` if the block isn't in the inventory, and its field `block` says which. A newly added block counts as unused, so mark its numbers before you plan. A plan doesn't follow later changes, so make a new one, or call `assess`, just before you return a block. Everything is kept in memory, at about 500 bytes a block.
+`remove_block`, `mark`, `unmark`, `assess`, `set_center`, `center_of` and `handover` fail with `NotHeld` if the block isn't in the inventory, and its field `block` says which. Setting a center, or setting or clearing a forecast, fails with `EmptyName` for an empty name, and `set_forecast` with `NegativeForecast` for a count below 0.
+
+A newly added block counts as unused, so mark its numbers before you plan. A plan or a proposal doesn't follow later changes, so return blocks by `donate`. Everything is kept in memory, at about 600 bytes a block.
+
+### The proposal
+A center's *spare* numbers are those in its blocks, qualifying or not, that aren't assigned, ported out or in aging. In each center, `propose` tries the qualifying blocks, least contaminated first, and the highest id first among equals. It picks a block if the center, without that block and those already picked, would still have a block and its forecast in spare numbers. Otherwise it keeps that block and tries the next. A center with no forecast has nothing picked.
+
+A `Proposal` has `centers`, with a `CenterProposal` for each center that has a block or a forecast, in order of name by character code. Its `unplaced` lists the blocks that have no center. Every list of blocks holds their `Assessment`s, in order of id.
+
+| Field of `CenterProposal` | What it is |
+|-|-|
+| `name`, `forecast` | The center's name, and its forecast if it has one. |
+| `spare`, `spare_after` | Its spare numbers now, and once the picked blocks have gone. |
+| `shortfall` | How far short of its forecast it is now, or else 0. |
+| `picked`, `kept` | The qualifying blocks that it can spare, and its other qualifying blocks. |
+
+### A refused donation
+`donate` fails with a `Refusal`, which prints as a sentence. It has the `block`, and as its `reason` the first of these that applies:
+
+| `Reason` | What it means |
+|-|-|
+| `:not_held` | The block isn't in the inventory. |
+| `:unqualified(assessment)` | It doesn't qualify, and the assessment has its `excess` and `aging`. |
+| `:no_center` | It has no center. |
+| `:no_forecast` | Its center has no forecast. |
+| `:last_block` | It's the center's last block. |
+| `:short(count)` | The center would be left that many spare numbers short of its forecast. |
 
 ## What's proved
 These hold for every inventory:
@@ -57,23 +101,32 @@ These hold for every inventory:
 - A contamination count is exactly how many of the block's thousand numbers are assigned or ported out, counting a number once if it's both. The excess and the aging count are exact too.
 - `assess` gives the same `Assessment` as the plan, and `is_eligible()` is true of it exactly when the plan offers the block.
 - Marking or unmarking changes that one status of that one number, and nothing else.
-- A new block has no records, even if it was held before. Adding a block again keeps its records, and adding or removing one leaves the others as they were.
-- `remove_block`, `mark`, `unmark` and `assess` are refused exactly when the block isn't held. The `NotHeld` names the block that was asked about, or that the number is in, and nothing changes.
+- A new block has no records and no center, even if it was held before. Adding a block again keeps both, and adding or removing one leaves the others as they were.
+- No block is picked or donated unless it qualifies, and its center is left with at least one block and its forecast in spare numbers.
+- If nothing else changes, all the picked blocks can be donated, in any order, and then none of the kept ones can.
+- A proposal lists exactly the centers and blocks that are described above, in order. Its figures are exact, and a qualifying block is kept only if the center couldn't spare it at its turn.
+- A donation is refused exactly when one of the six reasons applies. It names the block and gives the first reason, with exact counts. Otherwise that block and its records go, and nothing else changes.
+- The two lists to hand over are exact, and ascending.
+- Setting a block's center, or setting or clearing a center's forecast, changes that and nothing else.
+- The other calls fail with `NotHeld`, `EmptyName` or `NegativeForecast` exactly as described above, and in no other way. A `NotHeld` names the block that was asked about, or that the number is in.
+- A refused call changes nothing.
 - `Number.of` accepts exactly 0 to 999,999,999,999,999,999, and `BlockId.of` exactly 0 to 999,999,999,999,999. `block_of` drops a number's last three digits.
 - Every call of the package ends, and none panics.
 
 The claims are at the top of each function, and in [proved.stet](proved.stet).
 
 ### Where the proofs stop
-They're about what you've recorded. Nothing checks that a number was really issued, that the inventory matches the carrier's own records, or that all of its numbers are written the same way. They don't cover running out of memory or how long a call takes, and they assume the claims of Stet's standard library.
+They're about what you've recorded. Nothing checks that a number was really issued, that the inventory matches the carrier's own records, that a forecast is realistic, or that all of its numbers and center names are written the same way. They don't cover running out of memory or how long a call takes, and they assume the claims of Stet's standard library.
 
 ### Checked at run time
 If your own code converts an Int with `Number(n)` or `BlockId(n)`, one that's out of range panics there, before it reaches the package. So does a sum or a difference that's out of range, when you pass it. Use `of` for input.
 
 ### Only tested
-- The wording of `NotHeld`, and the demo.
+- The wording of each failure, the number that a `NegativeForecast` reports, and the demo.
+- That the order of center names, which is proved for Stet's `<` on text, is by character code.
+- That 100,000 donations take seconds at most, from 2,000 centers or from one (test/many_centers.stet).
 - The example above, which test/readme.sh takes from this page and runs in a project of its own.
 - That a program with `must not panic` can make every call and still be released (test/strict_importer.sh).
 - That passing a `Number` for a `BlockId`, or the reverse, doesn't compile (test/mixed_up_ids.sh). A literal can be either.
 
-The tests also compare each method with a plain model, for the lowest block ids, the highest and some with a country code, and check the plan for 200,000 blocks. No test checks how much memory a block takes.
+The tests also compare each method with a plain model, for the lowest block ids and the highest, and check the plan for 200,000 blocks. No test checks how much memory a block takes.
