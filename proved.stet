@@ -54,6 +54,9 @@ pub proof fn assess_agrees_with_the_plan(inventory: Inventory, id: BlockId) {
       inventory.plan().withheld.has(assessment)
     }
   }
+
+  // Which list has the block is already known, and a block has only one exact assessment.
+  a_block_is_offered_exactly_when_it_qualifies(inventory, id)
 }
 
 // If nothing else changes, all the picked blocks can be donated, in any order, and then none of the
