@@ -1,7 +1,7 @@
 # Notes
 
 ## Open questions about the spec
-None.
+- Should `donate` refuse a reserved block? The ticket on reservations doesn't mention donating, but it lists a reserved block as kept, and rule 10 says that no kept block can be donated after the picks. So a reserved block that passes the other six checks is refused, with the new reason `:reserved`, until it's released. To let it go instead, rule 10 would need an exception.
 
 ## Rules that must always hold
 1. No block is offered with more than 100 numbers that are assigned or ported out.
@@ -14,6 +14,8 @@ None.
 8. Every number of up to 18 digits can be recorded, and no longer or negative one.
 9. No block is picked or donated unless it qualifies, and its center is left with at least one block and its forecast in spare numbers.
 10. If nothing else changes, all the picked blocks can be donated, in any order, and then none of the kept ones can.
+11. A reserved block is never picked.
+12. Reserving or releasing a block changes nothing else that's recorded about it, and nothing about any other block.
 
 ## Other rules
 - Aging has no clock. A number stays in aging until the caller unmarks it, and unmarking an assigned number doesn't start it.
@@ -24,3 +26,5 @@ None.
 - A block that's in a center can be moved to another, but only loses its center by being removed or donated.
 - Clearing a forecast that isn't set does nothing.
 - If a call has two faults, a block that isn't held is reported before an empty name, and an empty name before a negative forecast.
+- Any held block can be reserved or released, and doing either twice is the same as once. A reservation lasts until the block is released or removed, and a new block has none.
+- The proposal passes over a reserved block, and lists it as kept if it qualifies. It still counts among its center's blocks and spare numbers. The plan and the assessments take no notice of reservations.
