@@ -7,7 +7,8 @@ must be proved
 must not panic
 must terminate
 
-part centers, donation, proposal, proofs/blockdonation, proofs/centers, proofs/proposal
+part centers, donation, proposal, reservations
+part proofs/blockdonation, proofs/centers, proofs/proposal
 
 import ./block as thousand { Block, Offset, block_size }
 
@@ -27,7 +28,8 @@ pub type BlockId = distinct Int where 0 <= it < number_limit / block_size
 // One of :assigned, :ported_out and :aging. A number can have several at once, or none.
 pub type Status = thousand.Status
 
-// The blocks that a carrier holds, their rate centers, and the statuses of their numbers.
+// The blocks that a carrier holds, their centers and reservations, and the statuses of their
+// numbers.
 pub type Inventory {
   blocks: Map<BlockId, Holding>,
   forecasts: Map<Text, Forecast>,
@@ -36,7 +38,7 @@ pub type Inventory {
   claim every center: Text { is_counted(@stocks, @blocks, center) }
 
 // What's recorded about a block that the carrier holds.
-type Holding { block: Block, center: Text? = none }
+type Holding { block: Block, center: Text? = none, is_reserved: Bool = false }
 
 // How one block stands against the rules for donation.
 pub data Assessment {
@@ -80,8 +82,8 @@ pub fn Inventory.new() -> Inventory {
 
 pub fn Inventory.holds(self, id: BlockId) -> Bool { @blocks.has(id) }
 
-// Adds a block with no center, and none of its numbers in use. A block that's already held keeps
-// its center and its records.
+// Adds a block with no center, no reservation and none of its numbers in use. A block that's
+// already held keeps its center, its reservation and its records.
 pub fn Inventory.add_block(edit self, id: BlockId) {
   claim every other: BlockId { @holds(other) == (other == id or (old self).holds(other)) }
   claim every number: Number {

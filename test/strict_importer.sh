@@ -23,6 +23,9 @@ fn call_everything(edit inventory: Inventory, id: BlockId, number: Number, statu
   Console.print("{inventory.holds(id)} {inventory.has(number, status)}")
   Console.print("{inventory.assess(id).is_eligible()} {inventory.plan().offered.size}")
   Console.print("{inventory.handover(id).port_back.size}")
+  inventory.reserve(id)
+  Console.print("{inventory.is_reserved(id)}")
+  inventory.release(id)
   inventory.remove_block(id)
 }
 

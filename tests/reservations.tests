@@ -1,0 +1,36 @@
+import blockdonation { NotHeld }
+import ./carriers { albany }
+
+test "a reservation lasts until its block is released or removed" {
+  var inventory = albany()
+  inventory.reserve(518_555_2)
+  inventory.reserve(518_555_2)
+  inventory.add_block(518_555_2)
+  inventory.set_center(518_555_2, "TROY")
+  inventory.mark(518_555_2999, :aging)
+  inventory.unmark(518_555_2999, :aging)
+  expect inventory.is_reserved(518_555_2)
+  expect not inventory.is_reserved(518_555_0) and not inventory.is_reserved(518_555_1)
+
+  inventory.release(518_555_2)
+  expect not inventory.is_reserved(518_555_2)
+
+  inventory.release(518_555_2)
+  expect not inventory.is_reserved(518_555_2)
+
+  inventory.reserve(518_555_2)
+  inventory.remove_block(518_555_2)
+  inventory.add_block(518_555_2)
+  expect not inventory.is_reserved(518_555_2)
+}
+
+test "a block that isn't held can't be reserved, released or asked about" {
+  var inventory = albany()
+  expect inventory.reserve(212_555_5) fails NotHeld { block: 212_555_5 }
+  expect inventory.release(212_555_5) fails NotHeld { block: 212_555_5 }
+  expect inventory.is_reserved(212_555_5) fails NotHeld { block: 212_555_5 }
+  expect not inventory.holds(212_555_5)
+
+  inventory.add_block(212_555_5)
+  expect not inventory.is_reserved(212_555_5)
+}
