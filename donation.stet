@@ -19,6 +19,7 @@ pub type Reason =
   | no_forecast
   | last_block
   | short(Int)  // The center would have this many fewer spare numbers than its forecast.
+  | reserved    // It could go if it were released.
 
 Refusal is Shown {
   fn text(self) -> Text {
@@ -30,6 +31,7 @@ Refusal is Shown {
       :no_forecast => "its rate center has no forecast"
       :last_block => "it's the last block in its rate center"
       :short(count) => "its rate center would be {count} short of its forecast"
+      :reserved => "it's reserved"
     }
 
     "block {@block} can't be donated: {why}"
@@ -75,6 +77,9 @@ pub fn Inventory.donate(edit self, id: BlockId) -> Handover fails Refusal {
   spare = holding.block.spare_count()
   left = stock.spare - spare
   if left < forecast { fail Refusal { block: id, reason: :short(forecast - left) } }
+
+  // A proposal keeps a reserved block, and no kept block may follow the picks to the pool.
+  if holding.is_reserved { fail Refusal { block: id, reason: :reserved } }
 
   handover = handover_of(id, holding.block)
   take_from_stock(edit @stocks, center, spare)

@@ -19,9 +19,10 @@ pub data CenterProposal {
 }
 
 // A qualifying block, and how many spare numbers its center would lose with it.
-type Candidate { assessment: Assessment, spare: Size }
+type Candidate { assessment: Assessment, spare: Size, is_reserved: Bool }
 
-// Picks the blocks to donate in each center. The proposal is a snapshot, and changes nothing.
+// Picks the blocks to donate in each center, and passes over those that are reserved. The proposal
+// is a snapshot, and changes nothing.
 pub fn Inventory.propose(self) -> Proposal {
   claim every center in result.centers { @is_right(center) }
   claim every name: Text {
@@ -60,7 +61,9 @@ fn Inventory.propose_for(self, name: Str, candidates: [Candidate]) -> CenterProp
     invariant @has_tried(name, queue, at, picked, kept)
 
     proof trying_the_next(self, name, queue, at, picked, kept)
-    if forecast is some(needed) and left.blocks > 1 and left.spare - candidate.spare >= needed {
+    can_spare =
+      forecast is some(needed) and left.blocks > 1 and left.spare - candidate.spare >= needed
+    if can_spare and not candidate.is_reserved {
       left = Stock { blocks: left.blocks - 1, spare: left.spare - candidate.spare }
       picked.push(candidate.assessment)
     } else {
@@ -120,7 +123,8 @@ fn Inventory.candidates_by_center(self) -> Map<Text, List<Candidate>> {
     if not assessment.is_eligible() { continue }
 
     proof spare_agrees(self, id, holding.block)
-    candidate = Candidate { assessment, spare: holding.block.spare_count() }
+    spare = holding.block.spare_count()
+    candidate = Candidate { assessment, spare, is_reserved: holding.is_reserved }
     candidates.get_or_insert(center, []).push(candidate)
   }
 

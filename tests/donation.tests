@@ -86,6 +86,22 @@ test "a refusal gives the first reason that applies" {
   expect inventory.donate(212_555_4) succeeds
 }
 
+test "a reserved block is refused until it's released, and any other reason comes first" {
+  var inventory = albany()
+  inventory.reserve(518_555_2)
+  expect_refused(edit inventory, 518_555_2, :no_forecast)
+
+  inventory.set_forecast("ALBANY", 1821)
+  expect_refused(edit inventory, 518_555_2, :short(1))
+
+  inventory.set_forecast("ALBANY", 1820)
+  expect_refused(edit inventory, 518_555_2, :reserved)
+  expect inventory.is_reserved(518_555_2)
+
+  inventory.release(518_555_2)
+  expect inventory.donate(518_555_2) succeeds
+}
+
 test "a center's spare numbers follow its records, and its blocks as they come and go" {
   var inventory = albany()
   inventory.set_forecast("ALBANY", 2000)
@@ -124,6 +140,7 @@ test "a refusal names its block, and says why" {
     (Reason.no_forecast, "its rate center has no forecast"),
     (Reason.last_block, "it's the last block in its rate center"),
     (Reason.short(91), "its rate center would be 91 short of its forecast"),
+    (Reason.reserved, "it's reserved"),
   )
   expect "{Refusal { block: 212_555_4, reason }}" == "block 2125554 can't be donated: {why}"
 }
