@@ -24,12 +24,14 @@ type Model {
   records: Set<(Int, Status)> = Set(),
   centers: Map<Int, Text> = Map(),
   forecasts: Map<Text, Int> = Map(),
+  reserved: Set<Int> = Set(),
 }
 
 fn Model.forget(edit self, block: Int) {
   @held.retain(other => other != block)
   @records.retain(((number, _)) => number / 1000 != block)
   @centers.retain((other, _) => other != block)
+  @reserved.retain(other => other != block)
 }
 
 fn Model.plan(self) -> Plan {
@@ -159,6 +161,8 @@ type CenterStep =
   | tighten(CenterBlock, Margin)  // This forecasts about what would be left without the block.
   | clear(Name)
   | donate(CenterBlock)
+  | reserve(CenterBlock)
+  | release(CenterBlock)
 
 fn Model.blocks_in(self, center: Str) -> List<Int> {
   @held.keys().filter(block => @centers.get(block) == center)
@@ -182,6 +186,7 @@ fn Model.propose(self) -> Proposal {
     qualifying = plan.offered.filter(it => blocks.has(Int(it.block)))
     var left = blocks
     for candidate in qualifying.reversed().sorted_by(it => it.contamination) {
+      if @reserved.has(Int(candidate.block)) { continue }
       rest = left.filter(block => block != Int(candidate.block))
       if forecast is some(needed) and rest.size >= 1 and @spare_in(rest) >= needed { left = rest }
     }
@@ -211,7 +216,8 @@ fn Model.refusal(self, block: Int) -> Reason? {
   forecast = @forecasts.get(center) else return :no_forecast
   if @blocks_in(center) == [block] { return :last_block }
   left = @spare_without(center, block)
-  if left < forecast { :short(forecast - left) } else { none }
+  if left < forecast { return :short(forecast - left) }
+  if @reserved.has(block) { :reserved } else { none }
 }
 
 fn Model.numbers_with(self, block: Int, status: Status) -> List<Number> {
@@ -273,6 +279,26 @@ fn take_center_step(edit inventory: Inventory, edit model: Model, step: CenterSt
         model.forget(block)
       }
     }
+    :reserve(small) => {
+      block = model.first + small
+      id = BlockId(block)
+      if model.held.has(block) {
+        inventory.reserve(id)
+        model.reserved.add(block)
+      } else {
+        expect inventory.reserve(id) fails NotHeld { block: id }
+      }
+    }
+    :release(small) => {
+      block = model.first + small
+      id = BlockId(block)
+      if model.held.has(block) {
+        inventory.release(id)
+        _ = model.reserved.swap_remove(block)
+      } else {
+        expect inventory.release(id) fails NotHeld { block: id }
+      }
+    }
   }
 }
 
@@ -283,9 +309,11 @@ fn expect_same_centers(inventory: Inventory, model: Model) {
     if model.held.has(block) {
       expect inventory.center_of(id) == model.centers.get(block)
       expect inventory.handover(id) == model.handover(block)
+      expect inventory.is_reserved(id) == model.reserved.has(block)
     } else {
       expect inventory.center_of(id) fails NotHeld { block: id }
       expect inventory.handover(id) fails NotHeld { block: id }
+      expect inventory.is_reserved(id) fails NotHeld { block: id }
     }
   }
 }
