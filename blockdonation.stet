@@ -91,6 +91,7 @@ pub fn Inventory.add_block(edit self, id: BlockId) {
   }
 
   claim same_centers(old self, self) and same_forecasts(old self, self)
+  claim same_reservations(old self, self)
 
   if not @holds(id) { @blocks[id] = Holding { block: Block.new() } }
 }
@@ -108,6 +109,10 @@ pub fn Inventory.remove_block(edit self, id: BlockId) fails NotHeld {
   }
 
   claim every other: BlockId { other == id or @center(other) == (old self).center(other) }
+  claim every other: BlockId {
+    @reserved(other) == (other != id and (old self).reserved(other))
+  }
+
   claim same_forecasts(old self, self)
   claim if fails { identical(self, old self) }
 
@@ -134,6 +139,7 @@ pub fn Inventory.mark(edit self, number: Number, status: Status) fails NotHeld {
   }
 
   claim same_centers(old self, self) and same_forecasts(old self, self)
+  claim same_reservations(old self, self)
   claim if fails { identical(self, old self) }
 
   @set(number, status, true)
@@ -148,6 +154,7 @@ pub fn Inventory.unmark(edit self, number: Number, status: Status) fails NotHeld
   }
 
   claim same_centers(old self, self) and same_forecasts(old self, self)
+  claim same_reservations(old self, self)
   claim if fails { identical(self, old self) }
 
   @set(number, status, false)

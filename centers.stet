@@ -30,6 +30,7 @@ pub fn Inventory.set_center(edit self, id: BlockId, center: Str) fails NotHeld |
   claim if succeeds { @center(id) == center }
   claim every other: BlockId { other == id or @center(other) == (old self).center(other) }
   claim same_numbers(old self, self) and same_forecasts(old self, self)
+  claim same_reservations(old self, self)
 
   proof is_in_stock(self, id)
   proof stock_is_bounded(self, center)
@@ -151,7 +152,10 @@ pub spec fn same_forecasts(before: Inventory, after: Inventory) -> Bool {
 }
 
 pub spec fn differs_only_in_forecast(before: Inventory, after: Inventory, center: Text) -> Bool {
-  same_numbers(before, after) and same_centers(before, after) and every other: Text {
-    other == center or after.forecast(other) == before.forecast(other)
-  }
+  same_numbers(before, after)
+    and same_centers(before, after)
+    and same_reservations(before, after)
+    and every other: Text {
+      other == center or after.forecast(other) == before.forecast(other)
+    }
 }

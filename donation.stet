@@ -139,6 +139,7 @@ pub spec fn lacks_only(before: Inventory, after: Inventory, id: BlockId) -> Bool
   (every other: BlockId {
     after.holds(other) == (other != id and before.holds(other))
       and after.center(other) == if other == id { none } else { before.center(other) }
+      and after.reserved(other) == (other != id and before.reserved(other))
   })
     and same_forecasts(before, after)
     and every number: Number {

@@ -28,7 +28,7 @@ pub proof fn a_block_id_has_up_to_15_digits(n: Int) {
 
 // A block that went back to the pool and is issued again brings none of its old records with it.
 pub fn remove_then_add(edit inventory: Inventory, id: BlockId) {
-  claim inventory.holds(id) and inventory.center(id) is none
+  claim inventory.holds(id) and inventory.center(id) is none and not inventory.reserved(id)
   claim every offset in 0..1000 {
     every status: Status { not inventory.has_at(id, offset, status) }
   }

@@ -4,17 +4,52 @@ part of blockdonation
 
 // Reserves a block, whether or not it qualifies or has a center.
 pub fn Inventory.reserve(edit self, id: BlockId) fails NotHeld {
+  claim fails == not (old self).holds(id)
+  claim if fails NotHeld { block } { block == id }
+  claim if fails { identical(self, old self) }
+  claim if succeeds { @reserved(id) }
+  claim differs_only_in_reservation(old self, self, id)
+
   edit holding = @blocks.get(id) else fail NotHeld { block: id }
   holding.is_reserved = true
 }
 
 // Ends a block's reservation, if it has one.
 pub fn Inventory.release(edit self, id: BlockId) fails NotHeld {
+  claim fails == not (old self).holds(id)
+  claim if fails NotHeld { block } { block == id }
+  claim if fails { identical(self, old self) }
+  claim if succeeds { not @reserved(id) }
+  claim differs_only_in_reservation(old self, self, id)
+
   edit holding = @blocks.get(id) else fail NotHeld { block: id }
   holding.is_reserved = false
 }
 
 pub fn Inventory.is_reserved(self, id: BlockId) -> Bool fails NotHeld {
+  claim fails == not @holds(id)
+  claim if fails NotHeld { block } { block == id }
+  claim if succeeds { result == @reserved(id) }
+
   holding = @blocks.get(id) else fail NotHeld { block: id }
   holding.is_reserved
+}
+
+// The claims about reservations are written in terms of these definitions.
+
+pub spec fn Inventory.reserved(self, id: BlockId) -> Bool {
+  @blocks.get(id) is some(holding) and holding.is_reserved
+}
+
+pub spec fn same_reservations(before: Inventory, after: Inventory) -> Bool {
+  every id: BlockId { after.reserved(id) == before.reserved(id) }
+}
+
+pub spec fn differs_only_in_reservation(before: Inventory, after: Inventory, id: BlockId) -> Bool {
+  same_numbers(before, after)
+    and same_centers(before, after)
+    and same_forecasts(before, after)
+    and every other: BlockId {
+      other == id or after.reserved(other) == before.reserved(other)
+    }
 }
