@@ -50,6 +50,7 @@ pub fn Inventory.donate(edit self, id: BlockId) -> Handover fails Refusal {
       and @spare_in(center) >= needed
   }
 
+  claim if (old self).reserved(id) { fails }
   claim succeeds == (old self).can_donate(id)
   claim if fails Refusal { block, reason } {
     block == id and (old self).is_first_reason(id, reason)
@@ -117,7 +118,10 @@ fn handover_of(id: BlockId, block: Block) -> Handover {
 // The claims above are written in terms of these definitions.
 
 pub spec fn Inventory.can_donate(self, id: BlockId) -> Bool {
-  @qualifies(id) and @center(id) is some(center) and @can_lose(center, 1, @spare_numbers(id))
+  @qualifies(id)
+    and not @reserved(id)
+    and @center(id) is some(center)
+    and @can_lose(center, 1, @spare_numbers(id))
 }
 
 pub spec fn Inventory.is_first_reason(self, id: BlockId, reason: Reason) -> Bool {
@@ -129,9 +133,9 @@ pub spec fn Inventory.is_first_reason(self, id: BlockId, reason: Reason) -> Bool
   center = @center(id) else return reason is :no_center
   needed = @forecast(center) else return reason is :no_forecast
   if @blocks_in(center) == 1 { return reason is :last_block }
-  reason is :short(count)
-    and count > 0
-    and count == needed - (@spare_in(center) - @spare_numbers(id))
+  missing = needed - (@spare_in(center) - @spare_numbers(id))
+  if missing > 0 { return reason is :short(count) and count == missing }
+  reason is :reserved and @reserved(id)
 }
 
 // One block and its records have gone, and nothing else has changed.

@@ -24,6 +24,11 @@ type Candidate { assessment: Assessment, spare: Size, is_reserved: Bool }
 // Picks the blocks to donate in each center, and passes over those that are reserved. The proposal
 // is a snapshot, and changes nothing.
 pub fn Inventory.propose(self) -> Proposal {
+  // A reserved block is never picked.
+  claim every center in result.centers {
+    every pick in center.picked { not @reserved(pick.block) }
+  }
+
   claim every center in result.centers { @is_right(center) }
   claim every name: Text {
     result.centers.any(it => it.name == name) == @knows_center(name)
@@ -157,7 +162,8 @@ pub spec fn Inventory.is_right(self, center: CenterProposal) -> Bool {
     and @follows_the_rule(center.name, center.picked, center.kept)
 }
 
-// The center can lose all the picked blocks together, and each kept one had to be passed over.
+// The center can lose all the picked blocks together, and none of them is reserved. Each kept one
+// is reserved, or had to be passed over.
 pub spec fn Inventory.follows_the_rule(
   self,
   center: Text,
@@ -165,7 +171,8 @@ pub spec fn Inventory.follows_the_rule(
   kept: [Assessment],
 ) -> Bool {
   (picked.is_empty() or @can_lose(center, picked.size, @spare_among(picked)))
-    and every it in kept { @is_passed_over(center, picked, it) }
+    and (every it in picked { not @reserved(it.block) })
+    and every it in kept { @reserved(it.block) or @is_passed_over(center, picked, it) }
 }
 
 pub spec fn Inventory.has_exact_figures(self, center: CenterProposal) -> Bool {

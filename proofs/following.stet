@@ -12,6 +12,7 @@ spec fn spare_from(start: Inventory, name: Text, gone: [Assessment]) -> Int {
 
 spec fn is_unchanged(before: Inventory, after: Inventory, id: BlockId) -> Bool {
   after.center(id) == before.center(id)
+    and after.reserved(id) == before.reserved(id)
     and after.qualifies(id) == before.qualifies(id)
     and after.spare_numbers(id) == before.spare_numbers(id)
 }
@@ -74,7 +75,8 @@ proof fn next_can_go(
   pick = order[at]
   center = centers.first_where(it => it.picked.has(pick)) else return
   prove not lists(order[..at], pick.block)
-  prove start.is_candidate(center.name, pick)
+  prove start.is_candidate(center.name, pick) and not start.reserved(pick.block)
+  prove is_unchanged(start, now, pick.block)
   prove blocks_from(start, center.name, order[..at + 1]) <= blocks_from(start, center.name, order)
   prove spare_from(start, center.name, order[at + 1..]) >= 0
   prove spare_from(start, center.name, order[..at + 1]) <= spare_from(start, center.name, order)

@@ -11,7 +11,9 @@ spec fn Inventory.are_candidates(self, center: Text, candidates: [Candidate]) ->
 
 spec fn Inventory.are_sound(self, center: Text, candidates: [Candidate]) -> Bool {
   candidates.all_distinct(it => it.assessment.block) and every it in candidates {
-    @is_candidate(center, it.assessment) and it.spare == @spare_numbers(it.assessment.block)
+    @is_candidate(center, it.assessment)
+      and it.spare == @spare_numbers(it.assessment.block)
+      and it.is_reserved == @reserved(it.assessment.block)
   }
 }
 
@@ -82,11 +84,12 @@ proof fn trying_the_next(
   require 0 <= at < queue.size, inventory.is_queue(center, queue)
   require inventory.has_tried(center, queue, at, picked, kept)
 
-  claim if inventory.can_lose(
-    center,
-    picked.size + 1,
-    inventory.spare_among(picked) + queue[at].spare,
-  ) {
+  claim if not queue[at].is_reserved
+      and inventory.can_lose(
+        center,
+        picked.size + 1,
+        inventory.spare_among(picked) + queue[at].spare,
+      ) {
     inventory.has_tried(center, queue, at + 1, picked + [next], kept)
   } else {
     inventory.has_tried(center, queue, at + 1, picked, kept + [next])
@@ -122,11 +125,12 @@ proof fn deciding_the_next(
   require inventory.follows_the_rule(center, picked, kept)
   require every it in picked { is_tried_before(it, next) },
     every it in kept { is_tried_before(it, next) }
-  claim if inventory.can_lose(
-    center,
-    picked.size + 1,
-    inventory.spare_among(picked) + inventory.spare_numbers(next.block),
-  ) {
+  claim if not inventory.reserved(next.block)
+      and inventory.can_lose(
+        center,
+        picked.size + 1,
+        inventory.spare_among(picked) + inventory.spare_numbers(next.block),
+      ) {
     inventory.follows_the_rule(center, picked + [next], kept)
   } else {
     inventory.follows_the_rule(center, picked, kept + [next])
