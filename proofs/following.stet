@@ -74,6 +74,8 @@ proof fn next_can_go(
 
   pick = order[at]
   center = centers.first_where(it => it.picked.has(pick)) else return
+
+  // The pick hasn't gone yet, so it's still as the proposal found it.
   prove not lists(order[..at], pick.block)
   prove start.is_candidate(center.name, pick) and not start.reserved(pick.block)
   prove is_unchanged(start, now, pick.block)
