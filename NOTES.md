@@ -26,5 +26,3 @@
 - A block that's in a center can be moved to another, but only loses its center by being removed or donated.
 - Clearing a forecast that isn't set does nothing.
 - If a call has two faults, a block that isn't held is reported before an empty name, and an empty name before a negative forecast.
-- Any held block can be reserved or released, and doing either twice is the same as once. A reservation lasts until the block is released or removed, and a new block has none.
-- The proposal passes over a reserved block, and lists it as kept if it qualifies. It still counts among its center's blocks and spare numbers. The plan and the assessments take no notice of reservations.

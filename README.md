@@ -51,27 +51,30 @@ A `Number` is a telephone number's digits, and a `BlockId` is all but the last t
 
 | Method of `Inventory` | What it does |
 |-|-|
-| `add_block(id)` | Records that the carrier holds a block. A new block has no center, and one that's already held keeps its center and its records. |
+| `add_block(id)` | Records that the carrier holds a block. A new block has no center and isn't reserved. One that's already held keeps its center, its reservation and its records. |
 | `remove_block(id)` | Forgets a block and its records, with no checks. It's for correcting mistakes. |
 | `holds(id)` | Says whether the block is in the inventory. |
 | `mark(number, status)`, `unmark(number, status)` | Sets or clears `:assigned`, `:ported_out` or `:aging`, and leaves the other two alone. Doing it twice is the same as once. |
 | `has(number, status)` | Says whether the number has that status. |
 | `assess(id)` | Returns one block's `Assessment`. |
-| `plan()` | Returns every block's `Assessment`, in the lists `offered` and `withheld`, each in order of block id. It takes no notice of centers. |
+| `plan()` | Returns every block's `Assessment`, in the lists `offered` and `withheld`, each in order of block id. It takes no notice of centers or reservations. |
 | `set_center(id, name)`, `center_of(id)` | Puts a block in a rate center or moves it, and says where it is, if anywhere. A name is any text but the empty one, compared exactly. |
 | `set_forecast(name, count)`, `clear_forecast(name)` | Sets or clears how many spare numbers a center must keep. A forecast lasts whether or not its center has blocks. |
+| `reserve(id)`, `release(id)`, `is_reserved(id)` | Reserves a block so that it isn't picked or donated, releases it, and says whether it's reserved. It needn't qualify or have a center. Doing either twice is the same as once, and a reservation lasts until the block is released or removed. |
 | `propose()` | Returns a `Proposal` of the blocks to donate, and changes nothing. |
 | `handover(id)` | Returns a `Handover`, with two ascending lists of the block's numbers: `ported_out`, and `port_back`, which are assigned but not ported out. |
 | `donate(id)` | Checks the block as things stand, whether or not it was proposed. Then it forgets the block and its records, and returns its `Handover`. |
 
 An `Assessment` has the `block`, its `contamination`, the `excess` of that over `contamination_limit` (100), how many numbers are in `aging`, and `is_eligible()`.
 
-`remove_block`, `mark`, `unmark`, `assess`, `set_center`, `center_of` and `handover` fail with `NotHeld` if the block isn't in the inventory, and its field `block` says which. Setting a center, or setting or clearing a forecast, fails with `EmptyName` for an empty name, and `set_forecast` with `NegativeForecast` for a count below 0.
+`remove_block`, `mark`, `unmark`, `assess`, `set_center`, `center_of`, `reserve`, `release`, `is_reserved` and `handover` fail with `NotHeld` if the block isn't in the inventory, and its field `block` says which. Setting a center, or setting or clearing a forecast, fails with `EmptyName` for an empty name, and `set_forecast` with `NegativeForecast` for a count below 0.
 
 A newly added block counts as unused, so mark its numbers before you plan. A plan or a proposal doesn't follow later changes, so return blocks by `donate`. Everything is kept in memory, at about 600 bytes a block.
 
 ### The proposal
 A center's *spare* numbers are those in its blocks, qualifying or not, that aren't assigned, ported out or in aging. In each center, `propose` tries the qualifying blocks, least contaminated first, and the highest id first among equals. It picks a block if the center, without that block and those already picked, would still have a block and its forecast in spare numbers. Otherwise it keeps that block and tries the next. A center with no forecast has nothing picked.
+
+A reserved block is never picked, so it's kept if it qualifies. It still counts as one of its center's blocks, and its spare numbers still count towards the forecast.
 
 A `Proposal` has `centers`, with a `CenterProposal` for each center that has a block or a forecast, in order of name by character code. Its `unplaced` lists the blocks that have no center. Every list of blocks holds their `Assessment`s, in order of id.
 
@@ -80,7 +83,7 @@ A `Proposal` has `centers`, with a `CenterProposal` for each center that has a b
 | `name`, `forecast` | The center's name, and its forecast if it has one. |
 | `spare`, `spare_after` | Its spare numbers now, and once the picked blocks have gone. |
 | `shortfall` | How far short of its forecast it is now, or else 0. |
-| `picked`, `kept` | The qualifying blocks that it can spare, and its other qualifying blocks. |
+| `picked`, `kept` | The blocks to donate, and its other qualifying blocks. |
 
 ### A refused donation
 `donate` fails with a `Refusal`, which prints as a sentence. It has the `block`, and as its `reason` the first of these that applies:
@@ -93,6 +96,7 @@ A `Proposal` has `centers`, with a `CenterProposal` for each center that has a b
 | `:no_forecast` | Its center has no forecast. |
 | `:last_block` | It's the center's last block. |
 | `:short(count)` | The center would be left that many spare numbers short of its forecast. |
+| `:reserved` | It's reserved, and could go if it were released. |
 
 ## What's proved
 These hold for every inventory:
@@ -101,11 +105,13 @@ These hold for every inventory:
 - A contamination count is exactly how many of the block's thousand numbers are assigned or ported out, counting a number once if it's both. The excess and the aging count are exact too.
 - `assess` gives the same `Assessment` as the plan, and `is_eligible()` is true of it exactly when the plan offers the block.
 - Marking or unmarking changes that one status of that one number, and nothing else.
-- A new block has no records and no center, even if it was held before. Adding a block again keeps both, and adding or removing one leaves the others as they were.
+- A new block has no records, no center and no reservation, even if it was held before. Adding a block again keeps all three, and adding or removing one leaves the others as they were.
 - No block is picked or donated unless it qualifies, and its center is left with at least one block and its forecast in spare numbers.
+- A reserved block is never picked or donated.
+- Reserving or releasing a block changes whether it's reserved and nothing else, and `is_reserved` reports that. No other call changes a reservation, except that removing a block ends its own.
 - If nothing else changes, all the picked blocks can be donated, in any order, and then none of the kept ones can.
-- A proposal lists exactly the centers and blocks that are described above, in order. Its figures are exact, and a qualifying block is kept only if the center couldn't spare it at its turn.
-- A donation is refused exactly when one of the six reasons applies. It names the block and gives the first reason, with exact counts. Otherwise that block and its records go, and nothing else changes.
+- A proposal lists exactly the centers and blocks that are described above, in order. Its figures are exact, and a qualifying block is kept only if it's reserved or the center couldn't spare it at its turn.
+- A donation is refused exactly when one of the seven reasons applies. It names the block and gives the first reason, with exact counts. Otherwise that block and its records go, and nothing else changes.
 - The two lists to hand over are exact, and ascending.
 - Setting a block's center, or setting or clearing a center's forecast, changes that and nothing else.
 - The other calls fail with `NotHeld`, `EmptyName` or `NegativeForecast` exactly as described above, and in no other way. A `NotHeld` names the block that was asked about, or that the number is in.

@@ -2,7 +2,7 @@
 
 part of blockdonation
 
-// Reserves a block, whether or not it qualifies or has a center.
+// Keeps a block from being picked or donated. It needn't qualify or have a center.
 pub fn Inventory.reserve(edit self, id: BlockId) fails NotHeld {
   claim fails == not (old self).holds(id)
   claim if fails NotHeld { block } { block == id }
