@@ -99,22 +99,31 @@ A `Proposal` has `centers`, with a `CenterProposal` for each center that has a b
 | `:reserved` | It's reserved, and could go if it were released. |
 
 ## What's proved
-These hold for every inventory:
+These hold for every inventory.
+
+The plan:
 - An offered block is one that the carrier holds. At most 100 of its numbers are assigned or ported out, and none is in aging.
-- Every block that's held is listed exactly once, in order, and no other block is. It's offered if it qualifies, and withheld if it doesn't.
+- The plan lists every held block exactly once, in order of id, and no other block. A block is offered if it qualifies, even if it's reserved, and withheld if it doesn't.
 - A contamination count is exactly how many of the block's thousand numbers are assigned or ported out, counting a number once if it's both. The excess and the aging count are exact too.
 - `assess` gives the same `Assessment` as the plan, and `is_eligible()` is true of it exactly when the plan offers the block.
-- Marking or unmarking changes that one status of that one number, and nothing else.
-- A new block has no records, no center and no reservation, even if it was held before. Adding a block again keeps all three, and adding or removing one leaves the others as they were.
+
+Proposing and donating:
 - No block is picked or donated unless it qualifies, and its center is left with at least one block and its forecast in spare numbers.
 - A reserved block is never picked or donated.
-- Reserving or releasing a block changes whether it's reserved and nothing else, and `is_reserved` reports that. No other call changes a reservation, except that removing a block ends its own.
+- A proposal picks and lists exactly the blocks that [The proposal](#the-proposal) describes. It lists the right centers, every list is in order, and its figures are exact.
 - If nothing else changes, all the picked blocks can be donated, in any order, and then none of the kept ones can.
-- A proposal lists exactly the centers and blocks that are described above, in order. Its figures are exact, and a qualifying block is kept only if it's reserved or the center couldn't spare it at its turn.
-- A donation is refused exactly when one of the seven reasons applies. It names the block and gives the first reason, with exact counts. Otherwise that block and its records go, and nothing else changes.
-- The two lists to hand over are exact, and ascending.
+- A donation is refused exactly when one of the [seven reasons](#a-refused-donation) applies. The refusal names the block and gives the first reason, with exact counts.
+- A donation that succeeds removes that block and its records, and changes nothing else.
+- The `ported_out` and `port_back` lists from `handover` and `donate` have exactly the right numbers, in ascending order.
+
+Keeping records:
+- A new block has no marked numbers, no center and no reservation, even if it was held before. Adding a block that's already held changes nothing. Adding or removing a block leaves the others as they were.
+- Marking or unmarking changes that one status of that one number, and nothing else.
 - Setting a block's center, or setting or clearing a center's forecast, changes that and nothing else.
-- The other calls fail with `NotHeld`, `EmptyName` or `NegativeForecast` exactly as described above, and in no other way. A `NotHeld` names the block that was asked about, or that the number is in.
+- Reserving or releasing a block changes only whether that block is reserved, which `is_reserved` reports. A reservation lasts until the block is released or removed.
+
+Failures and limits:
+- Calls other than `donate` fail only with `NotHeld`, `EmptyName` or `NegativeForecast`, and exactly when [Calls](#calls) says. A `NotHeld` names the block that was asked about, or that the number is in.
 - A refused call changes nothing.
 - `Number.of` accepts exactly 0 to 999,999,999,999,999,999, and `BlockId.of` exactly 0 to 999,999,999,999,999. `block_of` drops a number's last three digits.
 - Every call of the package ends, and none panics.
@@ -122,14 +131,16 @@ These hold for every inventory:
 The claims are at the top of each function, and in [proved.stet](proved.stet).
 
 ### Where the proofs stop
-They're about what you've recorded. Nothing checks that a number was really issued, that the inventory matches the carrier's own records, that a forecast is realistic, or that all of its numbers and center names are written the same way. They don't cover running out of memory or how long a call takes, and they assume the claims of Stet's standard library.
+They're about what you've recorded. Nothing checks that a number was really issued, that the inventory matches the carrier's own records, that a forecast is realistic, or that all of its numbers and center names are written the same way. A block that's added both with and without a country code counts as two, so reserving or marking one doesn't stop the other from being donated.
+
+The proofs don't cover running out of memory or how long a call takes, and they assume the claims of Stet's standard library.
 
 ### Checked at run time
-If your own code converts an Int with `Number(n)` or `BlockId(n)`, one that's out of range panics there, before it reaches the package. So does a sum or a difference that's out of range, when you pass it. Use `of` for input.
+If your own code converts an Int with `Number(n)` or `BlockId(n)`, one that's out of range panics there, before it reaches the package. So does passing a value such as `number + 1`, if that's out of range. Use `of` for input.
 
 ### Only tested
 - The wording of each failure, the number that a `NegativeForecast` reports, and the demo.
-- That the order of center names, which is proved for Stet's `<` on text, is by character code.
+- That centers are listed by character code. What's proved is that their names are in the order of Stet's `<`.
 - That 100,000 donations take seconds at most, from 2,000 centers or from one (test/many_centers.stet).
 - The example above, which test/readme.sh takes from this page and runs in a project of its own.
 - That a program with `must not panic` can make every call and still be released (test/strict_importer.sh).
