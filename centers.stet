@@ -159,3 +159,39 @@ pub spec fn differs_only_in_forecast(before: Inventory, after: Inventory, center
       other == center or after.forecast(other) == before.forecast(other)
     }
 }
+
+// These describe the running totals. Importers aren't given proofs/, so nothing that a type's claim
+// or a `proved require` uses can go there.
+
+spec fn is_counted(stocks: Map<Text, Stock>, blocks: Map<BlockId, Holding>, center: Text) -> Bool {
+  if stocks.get(center) is some(stock) {
+    stock.blocks > 0
+      and stock.blocks == recount_blocks(blocks, center)
+      and stock.spare == recount_spare(blocks, center)
+  } else {
+    recount_blocks(blocks, center) == 0 and recount_spare(blocks, center) == 0
+  }
+}
+
+spec fn counted(stocks: Map<Text, Stock>, center: Text) -> Stock {
+  stocks.get(center) else Stock {}
+}
+
+spec fn recount_blocks(blocks: Map<BlockId, Holding>, center: Text) -> Int {
+  blocks.entry_list().count(entry => entry.value.center == center)
+}
+
+spec fn recount_spare(blocks: Map<BlockId, Holding>, center: Text) -> Int {
+  claim 0 <= result <= block_size * recount_blocks(blocks, center)
+
+  blocks.entry_list().sum(entry => spare_for(entry.value, center))
+}
+
+spec fn spare_for(holding: Holding, center: Text) -> Int {
+  if holding.center == center { holding.block.spare_below(block_size) } else { 0 }
+}
+
+// A Map has fewer than 2^32 entries, so the totals are far from overflowing.
+spec fn is_bounded(stock: Stock) -> Bool {
+  stock.blocks <= 1 << 32 and stock.spare <= block_size << 32
+}
