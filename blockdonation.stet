@@ -7,7 +7,7 @@ must be proved
 must not panic
 must terminate
 
-part centers, donation, proposal, reservations
+part centers, donated, donation, proposal, reservations
 part proofs/blockdonation, proofs/centers, proofs/proposal
 
 import ./block as thousand { Block, Offset, block_size }
@@ -28,14 +28,19 @@ pub type BlockId = distinct Int where 0 <= it < number_limit / block_size
 // One of :assigned, :ported_out and :aging. A number can have several at once, or none.
 pub type Status = thousand.Status
 
-// The blocks that a carrier holds, their centers and reservations, and the statuses of their
-// numbers.
+// The blocks that a carrier holds, their centers and reservations, the statuses of their numbers,
+// and the blocks that it has donated.
 pub type Inventory {
   blocks: Map<BlockId, Holding>,
   forecasts: Map<Text, Forecast>,
   stocks: Map<Text, Stock>,  // Running totals, so that a donation needn't recount its center.
+  donated: Set<BlockId>,
 }
   claim every center: Text { is_counted(@stocks, @blocks, center) }
+
+  // A block that has gone to the pool isn't held, and no other call forgets that it has gone.
+  claim every id: BlockId { not (@donated.has(id) and @blocks.has(id)) }
+  claim every pub method except [donate] { same_donations(old self, self) }
 
 // What's recorded about a block that the carrier holds.
 type Holding { block: Block, center: Text? = none, is_reserved: Bool = false }
@@ -70,14 +75,14 @@ pub fn block_of(number: Number) -> BlockId {
 fn offset_of(number: Number) -> Offset { Int(number) % block_size }
 
 pub fn Inventory.new() -> Inventory {
-  claim every id: BlockId { not result.holds(id) }
+  claim every id: BlockId { not result.holds(id) and not result.is_donated(id) }
   claim every number: Number {
     every status: Status { not result.has(number, status) }
   }
 
   claim every center: Text { result.forecast(center) is none }
 
-  Inventory { blocks: Map(), forecasts: Map(), stocks: Map() }
+  Inventory { blocks: Map(), forecasts: Map(), stocks: Map(), donated: Set() }
 }
 
 pub fn Inventory.holds(self, id: BlockId) -> Bool { @blocks.has(id) }

@@ -62,6 +62,7 @@ pub fn Inventory.donate(edit self, id: BlockId) -> Handover fails Refusal {
   }
 
   claim if succeeds { totals_lack_only(old self, self, id) }
+  claim if succeeds { @is_donated(id) and same_other_donations(old self, self, id) }
 
   holding = @blocks.get(id) else fail Refusal { block: id, reason: :not_held }
   assessment = @assess_held(id, holding.block)
@@ -85,6 +86,7 @@ pub fn Inventory.donate(edit self, id: BlockId) -> Handover fails Refusal {
   handover = handover_of(id, holding.block)
   take_from_stock(edit @stocks, center, spare)
   @blocks.swap_remove(id)
+  @donated.add(id)
   prove every name: Text { is_counted(@stocks, @blocks, name) }
   proof totals_follow_stock(old self, self, id)
   handover

@@ -21,6 +21,7 @@ fn call_everything(edit inventory: Inventory, id: BlockId, number: Number, statu
   inventory.mark(number, status)
   inventory.unmark(number, status)
   Console.print("{inventory.holds(id)} {inventory.has(number, status)}")
+  Console.print("{inventory.is_donated(id)}")
   Console.print("{inventory.assess(id).is_eligible()} {inventory.plan().offered.size}")
   Console.print("{inventory.handover(id).port_back.size}")
   inventory.reserve(id)
