@@ -38,9 +38,9 @@ pub type Inventory {
 }
   claim every center: Text { is_counted(@stocks, @blocks, center) }
 
-  // A block that has gone to the pool isn't held, and no other call forgets that it has gone.
+  // A block that has gone to the pool isn't held, and only taking it back forgets that it went.
   claim every id: BlockId { not (@donated.has(id) and @blocks.has(id)) }
-  claim every pub method except [donate] { same_donations(old self, self) }
+  claim every pub method except [donate, take_back] { same_donations(old self, self) }
 
 // What's recorded about a block that the carrier holds.
 type Holding { block: Block, center: Text? = none, is_reserved: Bool = false }
@@ -88,16 +88,15 @@ pub fn Inventory.new() -> Inventory {
 pub fn Inventory.holds(self, id: BlockId) -> Bool { @blocks.has(id) }
 
 // Adds a block with no center, no reservation and none of its numbers in use. A block that's
-// already held keeps its center, its reservation and its records.
-pub fn Inventory.add_block(edit self, id: BlockId) {
-  claim every other: BlockId { @holds(other) == (other == id or (old self).holds(other)) }
-  claim every number: Number {
-    every status: Status { @has(number, status) == (old self).has(number, status) }
-  }
+// already held keeps its center, its reservation and its records. A donated block is refused, since
+// an outdated list may still have it, and `take_back` is for one that the pool has issued again.
+pub fn Inventory.add_block(edit self, id: BlockId) fails Donated {
+  claim fails == (old self).is_donated(id)
+  claim if fails Donated { block } { block == id }
+  claim if fails { identical(self, old self) }
+  claim if succeeds { gains_only(old self, self, id) }
 
-  claim same_centers(old self, self) and same_forecasts(old self, self)
-  claim same_reservations(old self, self)
-
+  if @is_donated(id) { fail Donated { block: id } }
   if not @holds(id) { @blocks[id] = Holding { block: Block.new() } }
 }
 
@@ -301,6 +300,18 @@ pub spec fn differs_only_at(
         or after.has(other, other_status) == before.has(other, other_status)
     }
   }
+}
+
+// This block is held now. No other has come or gone, and no number, center, forecast or reservation
+// has changed. So if the block is new, it has none of those.
+pub spec fn gains_only(before: Inventory, after: Inventory, id: BlockId) -> Bool {
+  (every other: BlockId { after.holds(other) == (other == id or before.holds(other)) })
+    and same_centers(before, after)
+    and same_forecasts(before, after)
+    and same_reservations(before, after)
+    and every number: Number {
+      every status: Status { after.has(number, status) == before.has(number, status) }
+    }
 }
 
 pub spec fn is_ascending(assessments: [Assessment]) -> Bool {

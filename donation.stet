@@ -38,8 +38,8 @@ Refusal is Shown {
   }
 }
 
-// Checks a block as things stand now, whether or not it was proposed. If it may go, this forgets
-// the block and its records, and returns its numbers to hand over.
+// Checks a block as things stand now, whether or not it was proposed. If it may go, this records
+// it as donated and no longer held, and returns its numbers to hand over.
 pub fn Inventory.donate(edit self, id: BlockId) -> Handover fails Refusal {
   // The pool gets no block that it mustn't, and no center is left without numbers for a customer.
   claim if succeeds { (old self).qualifies(id) and (old self).has_no_aging(id) }

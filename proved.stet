@@ -26,15 +26,17 @@ pub proof fn a_block_id_has_up_to_15_digits(n: Int) {
   }
 }
 
-// A block that went back to the pool and is issued again brings none of its old records with it.
-pub fn remove_then_add(edit inventory: Inventory, id: BlockId) {
+// A block that was removed, or went to the pool and is issued again, brings none of its old records
+// with it.
+pub fn hold_afresh(edit inventory: Inventory, id: BlockId) {
+  claim succeeds
   claim inventory.holds(id) and inventory.center(id) is none and not inventory.reserved(id)
   claim every offset in 0..1000 {
     every status: Status { not inventory.has_at(id, offset, status) }
   }
 
   if inventory.holds(id) { inventory.remove_block(id) }
-  inventory.add_block(id)
+  if inventory.is_donated(id) { inventory.take_back(id) } else { inventory.add_block(id) }
 }
 
 // The claims on `plan` start from what it lists. These start from a block, as a planner would.

@@ -1,7 +1,7 @@
-// Proposes and makes 100,000 donations, from 2,000 centers and then from just one. The second would
-// take minutes if each donation recounted its center.
+// Proposes and makes 100,000 donations, from 2,000 centers and then from just one, and reloads
+// every block afterwards. The second would take minutes if each donation recounted its center.
 
-import blockdonation { BlockId, Inventory }
+import blockdonation { BlockId, Donated, Inventory }
 
 const block_count = 200_000
 
@@ -40,6 +40,13 @@ fn donate_half(center_count: Int) {
     for pick in center.picked { _ = inventory.donate(pick.block) }
   }
 
+  var refused = List<BlockId>()
+  for id in 0..block_count {
+    inventory.add_block(BlockId(id)) catch Donated { block } { refused.push(block) }
+  }
+
+  donated = centers.flat_map(it => it.picked).map(it => it.block)
+  confirm(refused == donated, "a reload is refused for exactly the donated blocks")
   confirm(inventory.plan().offered.size == block_count / 2, "half of the blocks are left")
   confirm(inventory.propose().centers.all(it => it.picked.is_empty()), "nothing more is picked")
   confirm(Clock.monotonic() - started < time_limit, "it takes under {time_limit}")

@@ -37,6 +37,7 @@ fn call_for_center(edit inventory: Inventory, id: BlockId, center: Str, forecast
   inventory.set_forecast(center, forecast)
   Console.print("{inventory.propose().centers.size}")
   Console.print("{inventory.donate(id).ported_out.size}")
+  inventory.take_back(id)
   inventory.clear_forecast(center)
 }
 

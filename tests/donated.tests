@@ -1,7 +1,10 @@
 // What the inventory remembers of a block that has gone to the pool.
 
-import blockdonation { Inventory, Refusal }
+import blockdonation { BlockId, Donated, Handover, Inventory, NotDonated, NotHeld, Refusal }
 import ./carriers { albany }
+
+expect "{Donated { block: 518_555_2 }}" == "block 5185552 can't be added: it was donated"
+expect "{NotDonated { block: 518_555_2 }}" == "block 5185552 can't be taken back: it isn't donated"
 
 fn after_donating() -> Inventory {
   var inventory = albany()
@@ -12,11 +15,62 @@ fn after_donating() -> Inventory {
 
 test "a reload doesn't bring back a donated block" {
   var inventory = after_donating()
-  {
-    inventory.add_block(518_555_2)
-    inventory.set_center(518_555_2, "ALBANY")
-  } catch _ {}
+  expect inventory.is_donated(518_555_2) and not inventory.holds(518_555_2)
+  expect not inventory.is_donated(518_555_1) and not inventory.is_donated(212_555_5)
 
-  expect inventory.donate(518_555_1) fails Refusal { block: 518_555_1, reason: :short(90) }
+  expect inventory.add_block(518_555_2) fails Donated { block: 518_555_2 }
+  expect inventory.set_center(518_555_2, "ALBANY") fails NotHeld { block: 518_555_2 }
+  expect inventory.mark(518_555_2000, :assigned) fails NotHeld { block: 518_555_2 }
+  expect inventory.remove_block(518_555_2) fails NotHeld { block: 518_555_2 }
   expect inventory.donate(518_555_2) fails Refusal { block: 518_555_2, reason: :not_held }
+  expect inventory.is_donated(518_555_2)
+
+  plan = inventory.plan()
+  expect plan.offered.map(it => it.block) == [518_555_0, 518_555_1] and plan.withheld.is_empty()
+  expect inventory.propose().centers.map(it => (it.spare, it.picked.size)) == [(1820, 0)]
+  expect inventory.donate(518_555_1) fails Refusal { block: 518_555_1, reason: :short(90) }
+}
+
+test "a block that's taken back is a new one, and can be donated again" {
+  no_numbers = Handover { ported_out: [], port_back: [] }
+  var inventory = after_donating()
+  inventory.take_back(518_555_2)
+  expect inventory.holds(518_555_2) and not inventory.is_donated(518_555_2)
+  expect inventory.assess(518_555_2).contamination == 0
+  expect inventory.center_of(518_555_2) is none and not inventory.is_reserved(518_555_2)
+  expect inventory.handover(518_555_2) == no_numbers
+  expect inventory.take_back(518_555_2) fails NotDonated { block: 518_555_2 }
+
+  inventory.set_center(518_555_2, "ALBANY")
+  center = inventory.propose().centers[0]
+  expect (center.spare, center.spare_after) == (2820, 1820)
+  expect center.picked.map(it => it.block) == [518_555_2]
+
+  expect inventory.donate(518_555_2) == no_numbers
+  expect inventory.add_block(518_555_2) fails Donated { block: 518_555_2 }
+}
+
+test "a block that's removed, held or unknown can't be taken back" {
+  var inventory = albany()
+  inventory.set_forecast("ALBANY", 1000)
+  inventory.remove_block(518_555_1)
+  id = BlockId(each(518_555_1, 518_555_0, 212_555_5))
+  expect inventory.take_back(id) fails NotDonated { block: id }
+  expect inventory.center_of(518_555_0) == "ALBANY"
+  expect inventory.assess(518_555_0).contamination == 90
+  expect not inventory.holds(518_555_1) and not inventory.holds(212_555_5)
+
+  expect inventory.handover(518_555_1) fails NotHeld { block: 518_555_1 }
+  expect inventory.add_block(518_555_1) succeeds
+}
+
+test "a block whose donation was refused isn't donated" {
+  var inventory = albany()
+  inventory.set_forecast("ALBANY", 2500)
+  expect inventory.donate(518_555_2) fails Refusal { block: 518_555_2, reason: :short(680) }
+  expect not inventory.is_donated(518_555_2)
+
+  inventory.add_block(518_555_2)
+  expect inventory.center_of(518_555_2) == "ALBANY"
+  expect inventory.assess(518_555_2).contamination == 90
 }

@@ -45,7 +45,7 @@ fn expect_refused(edit inventory: Inventory, id: BlockId, reason: Reason) {
   expect inventory.plan() == plan
 }
 
-test "a donation forgets its block, and returns the numbers to hand over" {
+test "a donated block isn't held, and its donation returns the numbers to hand over" {
   var inventory = albany()
   inventory.set_forecast("ALBANY", 1000)
   mark_run(edit inventory, 518_555_0, 85, 10, :ported_out)
@@ -57,7 +57,7 @@ test "a donation forgets its block, and returns the numbers to hand over" {
   expect inventory.plan().offered == albany().plan().offered[1..]
   expect_refused(edit inventory, 518_555_0, :not_held)
 
-  inventory.add_block(518_555_0)
+  inventory.take_back(518_555_0)
   expect inventory.center_of(518_555_0) is none
   expect inventory.handover(518_555_0) == Handover { ported_out: [], port_back: [] }
 }

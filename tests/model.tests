@@ -2,8 +2,9 @@
 // It sees only what the package's users do, so it also checks that each call is public.
 
 import blockdonation {
-  Assessment, BlockId, CenterProposal, EmptyName, Handover, Inventory, NegativeForecast, NotHeld,
-  Number, Plan, Proposal, Reason, Refusal, Status, block_of, contamination_limit,
+  Assessment, BlockId, CenterProposal, Donated, EmptyName, Handover, Inventory, NegativeForecast,
+  NotDonated, NotHeld, Number, Plan, Proposal, Reason, Refusal, Status, block_of,
+  contamination_limit,
 }
 import random
 import ./carriers { add_to }
@@ -25,6 +26,7 @@ type Model {
   centers: Map<Int, Text> = Map(),
   forecasts: Map<Text, Int> = Map(),
   reserved: Set<Int> = Set(),
+  donated: Set<Int> = Set(),
 }
 
 fn Model.forget(edit self, block: Int) {
@@ -65,8 +67,13 @@ fn take_step(edit inventory: Inventory, edit model: Model, step: Step) {
   match step {
     :add(small) => {
       block = model.first + small
-      inventory.add_block(BlockId(block))
-      model.held.add(block)
+      id = BlockId(block)
+      if model.donated.has(block) {
+        expect inventory.add_block(id) fails Donated { block: id }
+      } else {
+        inventory.add_block(id)
+        model.held.add(block)
+      }
     }
     :remove(small) => {
       block = model.first + small
@@ -161,6 +168,7 @@ type CenterStep =
   | tighten(CenterBlock, Margin)  // This forecasts about what would be left without the block.
   | clear(Name)
   | donate(CenterBlock)
+  | take_back(CenterBlock)
   | reserve(CenterBlock)
   | release(CenterBlock)
 
@@ -277,6 +285,18 @@ fn take_center_step(edit inventory: Inventory, edit model: Model, step: CenterSt
       } else {
         expect inventory.donate(id) == model.handover(block)
         model.forget(block)
+        model.donated.add(block)
+      }
+    }
+    :take_back(small) => {
+      block = model.first + small
+      id = BlockId(block)
+      if model.donated.has(block) {
+        inventory.take_back(id)
+        _ = model.donated.swap_remove(block)
+        model.held.add(block)
+      } else {
+        expect inventory.take_back(id) fails NotDonated { block: id }
       }
     }
     :reserve(small) => {
@@ -306,6 +326,7 @@ fn expect_same_centers(inventory: Inventory, model: Model) {
   expect inventory.propose() == model.propose()
   for block in model.first..model.first + 6 {
     id = BlockId(block)
+    expect inventory.is_donated(id) == model.donated.has(block)
     if model.held.has(block) {
       expect inventory.center_of(id) == model.centers.get(block)
       expect inventory.handover(id) == model.handover(block)
