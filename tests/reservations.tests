@@ -1,4 +1,4 @@
-import blockdonation { NotHeld }
+import blockdonation { NotHeld, Refusal }
 import ./carriers { albany }
 
 test "a reservation lasts until its block is released or removed" {
@@ -33,4 +33,15 @@ test "a block that isn't held can't be reserved, released or asked about" {
 
   inventory.add_block(212_555_5)
   expect not inventory.is_reserved(212_555_5)
+}
+
+test "correcting a reserved block's records doesn't let it go to the pool" {
+  var inventory = albany()
+  inventory.set_forecast("ALBANY", 1000)
+  inventory.reserve(518_555_2)
+  inventory.remove_block(518_555_2) catch _ {}
+  inventory.add_block(518_555_2)
+  inventory.set_center(518_555_2, "ALBANY")
+  expect inventory.propose().centers[0].picked.map(it => it.block) == [518_555_1]
+  expect inventory.donate(518_555_2) fails Refusal { block: 518_555_2, reason: :reserved }
 }
