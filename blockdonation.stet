@@ -42,6 +42,9 @@ pub type Inventory {
   claim every id: BlockId { not (@donated.has(id) and @blocks.has(id)) }
   claim every pub method except [donate, take_back] { same_donations(old self, self) }
 
+  // A reserved block stays held and reserved until it's released.
+  claim every pub method except [release] { keeps_reservations(old self, self) }
+
 // What's recorded about a block that the carrier holds.
 type Holding { block: Block, center: Text? = none, is_reserved: Bool = false }
 

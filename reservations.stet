@@ -45,6 +45,12 @@ pub spec fn same_reservations(before: Inventory, after: Inventory) -> Bool {
   every id: BlockId { after.reserved(id) == before.reserved(id) }
 }
 
+pub spec fn keeps_reservations(before: Inventory, after: Inventory) -> Bool {
+  every id: BlockId {
+    if before.reserved(id) { after.holds(id) and after.reserved(id) }
+  }
+}
+
 pub spec fn differs_only_in_reservation(before: Inventory, after: Inventory, id: BlockId) -> Bool {
   same_numbers(before, after)
     and same_centers(before, after)
