@@ -103,25 +103,17 @@ pub fn Inventory.add_block(edit self, id: BlockId) fails Donated {
   if not @holds(id) { @blocks[id] = Holding { block: Block.new() } }
 }
 
-// Forgets a block and all of its records, with no checks. It's for correcting mistakes, and
-// `donate` is for returning a block to the pool.
-pub fn Inventory.remove_block(edit self, id: BlockId) fails NotHeld {
-  claim fails == not (old self).holds(id)
+// Forgets a block and all of its records, unless it's reserved. Nothing else is checked, since it's
+// for correcting mistakes, and `donate` is for returning a block to the pool.
+pub fn Inventory.remove_block(edit self, id: BlockId) fails NotHeld | Reserved {
+  claim (fails NotHeld { .. }) == not (old self).holds(id)
+  claim (fails Reserved { .. }) == (old self).reserved(id)
   claim if fails NotHeld { block } { block == id }
-  claim every other: BlockId { @holds(other) == (other != id and (old self).holds(other)) }
-  claim every number: Number {
-    every status: Status {
-      @has(number, status) == (block_of(number) != id and (old self).has(number, status))
-    }
-  }
-
-  claim every other: BlockId { other == id or @center(other) == (old self).center(other) }
-  claim every other: BlockId {
-    @reserved(other) == (other != id and (old self).reserved(other))
-  }
-
-  claim same_forecasts(old self, self)
+  claim if fails Reserved { block } { block == id }
   claim if fails { identical(self, old self) }
+  claim if succeeds { lacks_only(old self, self, id) }
+
+  if @is_reserved(id) { fail Reserved { block: id } }
 
   proof is_in_stock(self, id)
   holding = @blocks.swap_remove(id) else fail NotHeld { block: id }

@@ -35,7 +35,11 @@ pub fn hold_afresh(edit inventory: Inventory, id: BlockId) {
     every status: Status { not inventory.has_at(id, offset, status) }
   }
 
-  if inventory.holds(id) { inventory.remove_block(id) }
+  if inventory.holds(id) {
+    inventory.release(id)
+    inventory.remove_block(id)
+  }
+
   if inventory.is_donated(id) { inventory.take_back(id) } else { inventory.add_block(id) }
 }
 

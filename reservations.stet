@@ -2,7 +2,14 @@
 
 part of blockdonation
 
-// Keeps a block from being picked or donated. It needn't qualify or have a center.
+// The block can't be removed until it's released.
+pub data Reserved { block: BlockId }
+
+Reserved is Shown {
+  fn text(self) -> Text { "block {@block} can't be removed: it's reserved" }
+}
+
+// Keeps a block from being picked, donated or removed. It needn't qualify or have a center.
 pub fn Inventory.reserve(edit self, id: BlockId) fails NotHeld {
   claim fails == not (old self).holds(id)
   claim if fails NotHeld { block } { block == id }

@@ -3,7 +3,7 @@
 
 import blockdonation {
   Assessment, BlockId, CenterProposal, Donated, EmptyName, Handover, Inventory, NegativeForecast,
-  NotDonated, NotHeld, Number, Plan, Proposal, Reason, Refusal, Status, block_of,
+  NotDonated, NotHeld, Number, Plan, Proposal, Reason, Refusal, Reserved, Status, block_of,
   contamination_limit,
 }
 import random
@@ -33,7 +33,6 @@ fn Model.forget(edit self, block: Int) {
   @held.retain(other => other != block)
   @records.retain(((number, _)) => number / 1000 != block)
   @centers.retain((other, _) => other != block)
-  @reserved.retain(other => other != block)
 }
 
 fn Model.plan(self) -> Plan {
@@ -78,7 +77,9 @@ fn take_step(edit inventory: Inventory, edit model: Model, step: Step) {
     :remove(small) => {
       block = model.first + small
       id = BlockId(block)
-      if model.held.has(block) {
+      if model.reserved.has(block) {
+        expect inventory.remove_block(id) fails Reserved { block: id }
+      } else if model.held.has(block) {
         inventory.remove_block(id)
         model.forget(block)
       } else {
