@@ -2,6 +2,10 @@
 
 import blockdonation { BlockId, Inventory, Number, Status }
 
+pub fn numbers(first: Int, last: Int) -> List<Number> {
+  List.filled_by(last - first + 1, n => Number(first + n))
+}
+
 // Gives a status to `count` of a block's numbers, from the one that ends in `first`.
 pub fn mark_run(edit inventory: Inventory, id: BlockId, first: Int, count: Int, status: Status) {
   for offset in first..first + count { inventory.mark(Number(Int(id) * 1000 + offset), status) }
