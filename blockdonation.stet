@@ -34,11 +34,11 @@ pub type Inventory {
   blocks: Map<BlockId, Holding>,
   forecasts: Map<Text, Forecast>,
   stocks: Map<Text, Stock>,  // Running totals, so that a donation needn't recount its center.
-  donated: Set<BlockId>,
+  donated: Map<BlockId, Handover>,  // What each donation gave.
 }
   claim every center: Text { is_counted(@stocks, @blocks, center) }
 
-  // A block that has gone to the pool isn't held, and only taking it back forgets that it went.
+  // A block that has gone to the pool isn't held, and its donation stands until it's taken back.
   claim every id: BlockId { not (@donated.has(id) and @blocks.has(id)) }
   claim every pub method except [donate, take_back] { same_donations(old self, self) }
 
@@ -85,7 +85,7 @@ pub fn Inventory.new() -> Inventory {
 
   claim every center: Text { result.forecast(center) is none }
 
-  Inventory { blocks: Map(), forecasts: Map(), stocks: Map(), donated: Set() }
+  Inventory { blocks: Map(), forecasts: Map(), stocks: Map(), donated: Map() }
 }
 
 pub fn Inventory.holds(self, id: BlockId) -> Bool { @blocks.has(id) }

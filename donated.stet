@@ -18,6 +18,7 @@ NotDonated is Shown {
 
 // Whether the block was donated through this inventory, and hasn't been taken back since.
 pub fn Inventory.is_donated(self, id: BlockId) -> Bool {
+  claim result == (@donation(id) is not none)
   claim if result { not @holds(id) }
 
   @donated.has(id)
@@ -39,12 +40,15 @@ pub fn Inventory.take_back(edit self, id: BlockId) fails NotDonated {
 
 // The claims about donated blocks are written in terms of these definitions.
 
+// The two lists that the block's donation gave, or none if it isn't donated.
+pub spec fn Inventory.donation(self, id: BlockId) -> Handover? { @donated.get(id) }
+
 pub spec fn same_donations(before: Inventory, after: Inventory) -> Bool {
-  every id: BlockId { after.is_donated(id) == before.is_donated(id) }
+  every id: BlockId { after.donation(id) == before.donation(id) }
 }
 
 pub spec fn same_other_donations(before: Inventory, after: Inventory, id: BlockId) -> Bool {
   every other: BlockId {
-    other == id or after.is_donated(other) == before.is_donated(other)
+    other == id or after.donation(other) == before.donation(other)
   }
 }

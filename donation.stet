@@ -62,7 +62,9 @@ pub fn Inventory.donate(edit self, id: BlockId) -> Handover fails Refusal {
   }
 
   claim if succeeds { totals_lack_only(old self, self, id) }
-  claim if succeeds { @is_donated(id) and same_other_donations(old self, self, id) }
+  claim if succeeds {
+    @donation(id) == result and same_other_donations(old self, self, id)
+  }
 
   holding = @blocks.get(id) else fail Refusal { block: id, reason: :not_held }
   assessment = @assess_held(id, holding.block)
@@ -86,7 +88,7 @@ pub fn Inventory.donate(edit self, id: BlockId) -> Handover fails Refusal {
   handover = handover_of(id, holding.block)
   take_from_stock(edit @stocks, center, spare)
   @blocks.swap_remove(id)
-  @donated.add(id)
+  @donated[id] = handover
   prove every name: Text { is_counted(@stocks, @blocks, name) }
   proof totals_follow_stock(old self, self, id)
   handover
@@ -94,9 +96,11 @@ pub fn Inventory.donate(edit self, id: BlockId) -> Handover fails Refusal {
 
 // Lists the numbers to hand over with a block, whether or not it could be donated.
 pub fn Inventory.handover(self, id: BlockId) -> Handover fails NotHeld {
-  claim fails == not @holds(id)
+  claim succeeds == (@holds(id) or @is_donated(id))
   claim if fails NotHeld { block } { block == id }
-  claim if succeeds { @is_handover_of(id, result) }
+  claim if succeeds {
+    if @holds(id) { @is_handover_of(id, result) } else { @donation(id) == result }
+  }
 
   holding = @blocks.get(id) else fail NotHeld { block: id }
   handover_of(id, holding.block)
