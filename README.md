@@ -13,6 +13,7 @@ fn main() {
   inventory.add_block(212_555_5)
   inventory.mark(212_555_4321, :assigned)
   inventory.mark(212_555_4321, :ported_out)  // It's the same number, so it counts once.
+  inventory.mark(212_555_4322, :assigned)
   inventory.mark(212_555_5000, :aging)
 
   plan = inventory.plan()
@@ -32,6 +33,9 @@ fn main() {
     for pick in center.picked {
       handover = inventory.donate(pick.block)
       Console.print("donated {pick.block}: {handover.ported_out.size} ported out")
+
+      // These customers lose service unless they're ported back. `handover` can list them again.
+      for number in handover.port_back { Console.print("port back {number}") }
     }
   }
 }
@@ -39,10 +43,11 @@ fn main() {
 
 That prints:
 
-    2125554 qualifies: contamination 1
+    2125554 qualifies: contamination 2
     keep 2125555: 0 over the limit, 1 in aging
-    NEW YORK: 1998 spare, 999 after donating
+    NEW YORK: 1997 spare, 999 after donating
     donated 2125554: 1 ported out
+    port back 2125554322
 
 [demo/main.stet](demo/main.stet) is a longer program to start from.
 

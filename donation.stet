@@ -94,7 +94,8 @@ pub fn Inventory.donate(edit self, id: BlockId) -> Handover fails Refusal {
   handover
 }
 
-// Lists the numbers to hand over with a block, whether or not it could be donated.
+// Lists the numbers to hand over with a block, whether or not it could be donated. For a donated
+// block, they're those that its donation gave.
 pub fn Inventory.handover(self, id: BlockId) -> Handover fails NotHeld {
   claim succeeds == (@holds(id) or @is_donated(id))
   claim if fails NotHeld { block } { block == id }
@@ -102,6 +103,7 @@ pub fn Inventory.handover(self, id: BlockId) -> Handover fails NotHeld {
     if @holds(id) { @is_handover_of(id, result) } else { @donation(id) == result }
   }
 
+  if @donated.get(id) is some(given) { return given }
   holding = @blocks.get(id) else fail NotHeld { block: id }
   handover_of(id, holding.block)
 }

@@ -47,6 +47,7 @@ test "a block that's taken back is a new one, and can be donated again" {
   expect center.picked.map(it => it.block) == [518_555_2]
 
   expect inventory.donate(518_555_2) == no_numbers
+  expect inventory.handover(518_555_2) == no_numbers
   expect inventory.add_block(518_555_2) fails Donated { block: 518_555_2 }
 }
 

@@ -26,7 +26,7 @@ type Model {
   centers: Map<Int, Text> = Map(),
   forecasts: Map<Text, Int> = Map(),
   reserved: Set<Int> = Set(),
-  donated: Set<Int> = Set(),
+  donated: Map<Int, Handover> = Map(),
 }
 
 fn Model.forget(edit self, block: Int) {
@@ -284,9 +284,10 @@ fn take_center_step(edit inventory: Inventory, edit model: Model, step: CenterSt
       if model.refusal(block) is some(reason) {
         expect inventory.donate(id) fails Refusal { block: id, reason: reason }
       } else {
-        expect inventory.donate(id) == model.handover(block)
+        given = model.handover(block)
+        expect inventory.donate(id) == given
         model.forget(block)
-        model.donated.add(block)
+        model.donated[block] = given
       }
     }
     :take_back(small) => {
@@ -294,7 +295,7 @@ fn take_center_step(edit inventory: Inventory, edit model: Model, step: CenterSt
       id = BlockId(block)
       if model.donated.has(block) {
         inventory.take_back(id)
-        _ = model.donated.swap_remove(block)
+        model.donated.swap_remove(block)
         model.held.add(block)
       } else {
         expect inventory.take_back(id) fails NotDonated { block: id }
@@ -334,8 +335,12 @@ fn expect_same_centers(inventory: Inventory, model: Model) {
       expect inventory.is_reserved(id) == model.reserved.has(block)
     } else {
       expect inventory.center_of(id) fails NotHeld { block: id }
-      expect inventory.handover(id) fails NotHeld { block: id }
       expect inventory.is_reserved(id) fails NotHeld { block: id }
+      if model.donated.get(block) is some(given) {
+        expect inventory.handover(id) == given
+      } else {
+        expect inventory.handover(id) fails NotHeld { block: id }
+      }
     }
   }
 }
