@@ -113,13 +113,15 @@ pub fn Inventory.remove_block(edit self, id: BlockId) fails NotHeld | Reserved {
   claim if fails { identical(self, old self) }
   claim if succeeds { lacks_only(old self, self, id) }
 
-  if @is_reserved(id) { fail Reserved { block: id } }
+  holding = @blocks.get(id) else fail NotHeld { block: id }
+  if holding.is_reserved { fail Reserved { block: id } }
 
   proof is_in_stock(self, id)
-  holding = @blocks.swap_remove(id) else fail NotHeld { block: id }
   if holding.center is some(center) {
     take_from_stock(edit @stocks, center, holding.block.spare_count())
   }
+
+  @blocks.swap_remove(id)
 }
 
 // A number in a block that isn't held has no status.
