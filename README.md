@@ -52,12 +52,12 @@ That prints:
 [demo/main.stet](demo/main.stet) is a longer program to start from.
 
 ## Calls
-A `Number` is a telephone number's digits, and a `BlockId` is all but the last three of them. `block_of(number)` gives a number's block. To check an Int from outside, use `Number.of(n)` or `BlockId.of(n)`, which return none if it's negative or too long (a number has up to 18 digits, and a block id up to 15). Write all of an inventory's numbers the same way, with or without a country code, since a block that's added both ways counts as two, and the unmarked one is offered. Leading zeros aren't kept.
+A `Number` is a telephone number's digits, and a `BlockId` is all but the last three of them. `block_of(number)` gives a number's block. To check an Int from outside, use `Number.of(n)` or `BlockId.of(n)`, which return none if it's negative or too long (a number has up to 18 digits, and a block id up to 15). Leading zeros aren't kept.
 
 | Method of `Inventory` | What it does |
 |-|-|
-| `add_block(id)` | Records that the carrier holds a block. A new block has no center and isn't reserved. One that's already held keeps its center, its reservation and its records. |
-| `remove_block(id)` | Forgets a block and its records, with no checks. It's for correcting mistakes. |
+| `add_block(id)` | Records that the carrier holds a block. A new block has no center and isn't reserved. One that's already held keeps its center, its reservation and its records. A donated block is refused with `Donated`. |
+| `remove_block(id)` | Forgets a block and its records, to correct a mistake. A reserved block is refused with `Reserved`, and nothing else is checked. A removed block isn't donated, and can be added again. |
 | `holds(id)` | Says whether the block is in the inventory. |
 | `mark(number, status)`, `unmark(number, status)` | Sets or clears `:assigned`, `:ported_out` or `:aging`, and leaves the other two alone. Doing it twice is the same as once. |
 | `has(number, status)` | Says whether the number has that status. |
@@ -65,16 +65,24 @@ A `Number` is a telephone number's digits, and a `BlockId` is all but the last t
 | `plan()` | Returns every block's `Assessment`, in the lists `offered` and `withheld`, each in order of block id. It takes no notice of centers or reservations. |
 | `set_center(id, name)`, `center_of(id)` | Puts a block in a rate center or moves it, and says where it is, if anywhere. A name is any text but the empty one, compared exactly. |
 | `set_forecast(name, count)`, `clear_forecast(name)` | Sets or clears how many spare numbers a center must keep. A forecast lasts whether or not its center has blocks. |
-| `reserve(id)`, `release(id)`, `is_reserved(id)` | Reserves a block so that it isn't picked or donated, releases it, and says whether it's reserved. It needn't qualify or have a center. Doing either twice is the same as once, and a reservation lasts until the block is released or removed. |
+| `reserve(id)`, `release(id)`, `is_reserved(id)` | Reserves a block so that it isn't picked, donated or removed, releases it, and says whether it's reserved. It needn't qualify or have a center. Doing either twice is the same as once, and only releasing a block ends its reservation. |
 | `propose()` | Returns a `Proposal` of the blocks to donate, and changes nothing. |
-| `handover(id)` | Returns a `Handover`, with two ascending lists of the block's numbers: `ported_out`, and `port_back`, which are assigned but not ported out. |
-| `donate(id)` | Checks the block as things stand, whether or not it was proposed. Then it forgets the block and its records, and returns its `Handover`. |
+| `handover(id)` | Returns a `Handover`, with two ascending lists of the block's numbers: `ported_out`, and `port_back`, which are assigned but not ported out. For a donated block, they're the lists that its donation gave. |
+| `donate(id)` | Checks the block as things stand, whether or not it was proposed. Then it records the block as donated and no longer held, and returns its `Handover`. |
+| `is_donated(id)` | Says whether the block has been donated and not taken back since. It can be asked of any block. |
+| `take_back(id)` | Records that the pool has issued a donated block again. It's then held as a new block, and its donation is forgotten, lists and all. Any other block is refused with `NotDonated`. |
 
 An `Assessment` has the `block`, its `contamination`, the `excess` of that over `contamination_limit` (100), how many numbers are in `aging`, and `is_eligible()`.
 
-`remove_block`, `mark`, `unmark`, `assess`, `set_center`, `center_of`, `reserve`, `release`, `is_reserved` and `handover` fail with `NotHeld` if the block isn't in the inventory, and its field `block` says which. Setting a center, or setting or clearing a forecast, fails with `EmptyName` for an empty name, and `set_forecast` with `NegativeForecast` for a count below 0.
+`remove_block`, `mark`, `unmark`, `assess`, `set_center`, `center_of`, `reserve`, `release`, `is_reserved` and `handover` fail with `NotHeld` if the block isn't held. A donated block isn't, but `handover` still answers for it. `NotHeld`, `Donated`, `NotDonated` and `Reserved` each have the `block`, and print as a sentence that names it. Setting a center, or setting or clearing a forecast, fails with `EmptyName` for an empty name, and `set_forecast` with `NegativeForecast` for a count below 0.
 
-A newly added block counts as unused, so mark its numbers before you plan. A plan or a proposal doesn't follow later changes, so return blocks by `donate`. Everything is kept in memory, at about 600 bytes a block.
+A plan or a proposal doesn't follow later changes, so return blocks by `donate`. Everything is kept in memory, at about 600 bytes for a held block, and up to about 1,700 for a donated block's lists.
+
+### What the package can't tell
+- **That a block's numbers were never loaded.** A new block counts as unused, so it's the first to be picked. Mark its numbers before you plan.
+- **That a block is in the wrong center.** Its spare numbers count towards the center that you put it in, so a donation can leave a center short.
+- **That a block or a center's name is written two ways.** A block that's added both with and without a country code counts as two, so marking, reserving or donating one doesn't stop the other from being donated. "ALBANY" and "Albany" are two centers, each with its own forecast.
+- **That a block was donated some other way.** An inventory knows only the donations made through it. A new one, as after a restart, knows of none, so it will add a block that has gone, and doesn't have that block's lists.
 
 ### The proposal
 A center's *spare* numbers are those in its blocks, qualifying or not, that aren't assigned, ported out or in aging. In each center, `propose` tries the qualifying blocks, least contaminated first, and the highest id first among equals. It picks a block if the center, without that block and those already picked, would still have a block and its forecast in spare numbers. Otherwise it keeps that block and tries the next. A center with no forecast has nothing picked.
@@ -114,29 +122,34 @@ The plan:
 
 Proposing and donating:
 - No block is picked or donated unless it qualifies, and its center is left with at least one block and its forecast in spare numbers.
-- A reserved block is never picked or donated.
+- A reserved block is never picked, donated or removed, and only releasing it ends its reservation.
 - A proposal picks and lists exactly the blocks that [The proposal](#the-proposal) describes. It lists the right centers, every list is in order, and its figures are exact.
 - If nothing else changes, all the picked blocks can be donated, in any order, and then none of the kept ones can.
 - A donation is refused exactly when one of the [seven reasons](#a-refused-donation) applies. The refusal names the block and gives the first reason, with exact counts.
-- A donation that succeeds removes that block and its records, and changes nothing else.
-- The `ported_out` and `port_back` lists from `handover` and `donate` have exactly the right numbers, in ascending order.
+- A donation that succeeds leaves that block donated and not held, and changes nothing else.
+- The `ported_out` and `port_back` lists from `donate`, and from `handover` for a held block, have exactly the right numbers, in ascending order.
+
+After a donation:
+- A donated block is never held again unless it's taken back. Until then, `handover` gives the two lists that its donation gave.
+- `is_donated` is true of exactly the blocks that `donate` has let go, and that haven't been taken back since.
+- Taking a block back leaves it held as a new block and no longer donated, and changes nothing else.
 
 Keeping records:
 - A new block has no marked numbers, no center and no reservation, even if it was held before. Adding a block that's already held changes nothing. Adding or removing a block leaves the others as they were.
 - Marking or unmarking changes that one status of that one number, and nothing else.
 - Setting a block's center, or setting or clearing a center's forecast, changes that and nothing else.
-- Reserving or releasing a block changes only whether that block is reserved, which `is_reserved` reports. A reservation lasts until the block is released or removed.
+- Reserving or releasing a block changes only whether that block is reserved, which `is_reserved` reports.
 
 Failures and limits:
-- Calls other than `donate` fail only with `NotHeld`, `EmptyName` or `NegativeForecast`, and exactly when [Calls](#calls) says. A `NotHeld` names the block that was asked about, or that the number is in.
+- Calls other than `donate` fail only with `NotHeld`, `Donated`, `NotDonated`, `Reserved`, `EmptyName` or `NegativeForecast`, and exactly when [Calls](#calls) says. The first four name the block that was asked about, or that the number is in.
 - A refused call changes nothing.
 - `Number.of` accepts exactly 0 to 999,999,999,999,999,999, and `BlockId.of` exactly 0 to 999,999,999,999,999. `block_of` drops a number's last three digits.
 - Every call of the package ends, and none panics.
 
-The claims are at the top of each function, and in [proved.stet](proved.stet).
+The claims are below the type `Inventory`, at the top of each function, and in [proved.stet](proved.stet).
 
 ### Where the proofs stop
-They're about what you've recorded. Nothing checks that a number was really issued, that the inventory matches the carrier's own records, that a forecast is realistic, or that all of its numbers and center names are written the same way. A block that's added both with and without a country code counts as two, so reserving or marking one doesn't stop the other from being donated.
+They're about what you've recorded. Nothing checks that a number was really issued, that a forecast is realistic, or that the inventory matches the carrier's own records (see [What the package can't tell](#what-the-package-cant-tell)).
 
 The proofs don't cover running out of memory or how long a call takes, and they assume the claims of Stet's standard library.
 
@@ -146,9 +159,10 @@ If your own code converts an Int with `Number(n)` or `BlockId(n)`, one that's ou
 ### Only tested
 - The wording of each failure, the number that a `NegativeForecast` reports, and the demo.
 - That centers are listed by character code. What's proved is that their names are in the order of Stet's `<`.
-- That 100,000 donations take seconds at most, from 2,000 centers or from one (test/many_centers.stet).
+- That 100,000 donations, and then a reload of all 200,000 blocks, take seconds at most, from 2,000 centers or from one (test/many_centers.stet).
 - The example above, which test/readme.sh takes from this page and runs in a project of its own.
 - That a program with `must not panic` can make every call and still be released (test/strict_importer.sh).
+- That `stet publish` reports no error, and says that programs that trust the package will assume its claims (test/publish.sh).
 - That passing a `Number` for a `BlockId`, or the reverse, doesn't compile (test/mixed_up_ids.sh). A literal can be either.
 
 The tests also compare each method with a plain model, for the lowest block ids and the highest, and check the plan for 200,000 blocks. No test checks how much memory a block takes.
