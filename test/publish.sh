@@ -8,8 +8,9 @@ work=$(mktemp -d)
 trap 'rm -rf "$work"' EXIT
 
 # Publishing writes package.proved beside the source, and other scripts are reading this folder.
+# The copy leaves out the tests, which would only be run a second time.
 mkdir "$work/package"
-cp -R ./*.stet ./*.tests proofs tests "$work/package"
+cp -R ./*.stet proofs "$work/package"
 cd "$work/package"
 
 if ! stet publish ../release blockdonation 1.0.0 > ../printed 2>&1 ||
