@@ -74,7 +74,7 @@ A `Number` is a telephone number's digits, and a `BlockId` is all but the last t
 
 An `Assessment` has the `block`, its `contamination`, the `excess` of that over `contamination_limit` (100), how many numbers are in `aging`, and `is_eligible()`.
 
-`remove_block`, `mark`, `unmark`, `assess`, `set_center`, `center_of`, `reserve`, `release`, `is_reserved` and `handover` fail with `NotHeld` if the block isn't held. A donated block isn't, but `handover` still answers for it. `NotHeld`, `Donated`, `NotDonated` and `Reserved` each have the `block`, and print as a sentence that names it. Setting a center, or setting or clearing a forecast, fails with `EmptyName` for an empty name, and `set_forecast` with `NegativeForecast` for a count below 0.
+`remove_block`, `mark`, `unmark`, `assess`, `set_center`, `center_of`, `reserve`, `release`, `is_reserved` and `handover` fail with `NotHeld` if the block isn't held. That includes a donated block, except that `handover` still gives its lists. `NotHeld`, `Donated`, `NotDonated` and `Reserved` each have the `block`, and print as a sentence that names it. Setting a center, or setting or clearing a forecast, fails with `EmptyName` for an empty name, and `set_forecast` with `NegativeForecast` for a count below 0.
 
 A plan or a proposal doesn't follow later changes, so return blocks by `donate`. Everything is kept in memory, at about 600 bytes for a held block, and up to about 1,700 for a donated block's lists.
 
