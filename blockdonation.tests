@@ -1,3 +1,5 @@
+import ./tests/helpers { mark_run }
+
 fn inventory_of(ids: [BlockId]) -> Inventory {
   var inventory = Inventory.new()
   for id in ids { inventory.add_block(id) }
@@ -87,15 +89,10 @@ test "the lowest and the highest number can be recorded" {
   expect inventory.has(number, :ported_out)
 }
 
-// Marks `count` numbers in a row.
-fn Inventory.mark_run(edit self, first: Number, count: Int, status: Status) {
-  for n in 0..count { @mark(first + Number(n), status) }
-}
-
 test "a block may have 100 contaminating numbers, and no more" {
   (count, excess) = each((0, 0), (99, 0), (100, 0), (101, 1), (130, 30), (1000, 900))
   var inventory = inventory_of([212_555_4])
-  inventory.mark_run(212_555_4000, count, each(Status.assigned, Status.ported_out))
+  mark_run(edit inventory, 212_555_4, 0, count, each(Status.assigned, Status.ported_out))
 
   assessment = inventory.assess(212_555_4)
   expect assessment == Assessment { block: 212_555_4, contamination: count, excess, aging: 0 }
@@ -104,8 +101,8 @@ test "a block may have 100 contaminating numbers, and no more" {
 
 test "assigned and ported-out numbers share the limit, and their overlap counts once" {
   var inventory = inventory_of([212_555_4])
-  inventory.mark_run(212_555_4050, 70, :assigned)
-  inventory.mark_run(212_555_4080, 70, :ported_out)
+  mark_run(edit inventory, 212_555_4, 50, 70, :assigned)
+  mark_run(edit inventory, 212_555_4, 80, 70, :ported_out)
   expect inventory.assess(212_555_4).contamination == 100
   expect inventory.assess(212_555_4).is_eligible()
 
@@ -133,10 +130,10 @@ expect Inventory.new().plan() == Plan { offered: [], withheld: [] }
 
 test "a plan lists every block in order, with what stands in its way" {
   var inventory = inventory_of([212_555_7, 212_555_3, 212_555_6, 212_555_4, 212_555_5])
-  inventory.mark_run(212_555_3000, 100, :assigned)
-  inventory.mark_run(212_555_4000, 130, :assigned)
-  inventory.mark_run(212_555_5000, 2, :aging)
-  inventory.mark_run(212_555_6000, 101, :ported_out)
+  mark_run(edit inventory, 212_555_3, 0, 100, :assigned)
+  mark_run(edit inventory, 212_555_4, 0, 130, :assigned)
+  mark_run(edit inventory, 212_555_5, 0, 2, :aging)
+  mark_run(edit inventory, 212_555_6, 0, 101, :ported_out)
   inventory.mark(212_555_6000, :aging)
 
   plan = inventory.plan()

@@ -5,7 +5,7 @@ import blockdonation { BlockId, Donated, Inventory }
 
 const block_count = 200_000
 
-// The ticket allows a few seconds, and this machine may be busy with other scripts.
+// README.md promises seconds at most. A run takes well under one, but other scripts run beside it.
 const time_limit = 10s
 
 type Unexpected { what: Text }

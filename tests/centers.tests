@@ -1,5 +1,5 @@
 import blockdonation { EmptyName, NegativeForecast, NotHeld }
-import ./carriers { albany }
+import ./helpers { albany }
 
 expect "{EmptyName {}}" == "a rate center's name can't be empty"
 expect "{NegativeForecast { forecast: -1 }}" == "a forecast must be 0 or more, not -1"

@@ -1,7 +1,7 @@
 // What the inventory remembers of a block that has gone to the pool.
 
 import blockdonation { BlockId, Donated, Handover, Inventory, NotDonated, NotHeld, Refusal }
-import ./carriers { albany, mark_run, numbers }
+import ./helpers { albany, ids, mark_run, numbers, only_center }
 
 expect "{Donated { block: 518_555_2 }}" == "block 5185552 can't be added: it was donated"
 expect "{NotDonated { block: 518_555_2 }}" == "block 5185552 can't be taken back: it isn't donated"
@@ -26,7 +26,7 @@ test "a reload doesn't bring back a donated block" {
   expect inventory.is_donated(518_555_2)
 
   plan = inventory.plan()
-  expect plan.offered.map(it => it.block) == [518_555_0, 518_555_1] and plan.withheld.is_empty()
+  expect ids(plan.offered) == [518_555_0, 518_555_1] and plan.withheld.is_empty()
   expect inventory.propose().centers.map(it => (it.spare, it.picked.size)) == [(1820, 0)]
   expect inventory.donate(518_555_1) fails Refusal { block: 518_555_1, reason: :short(90) }
 }
@@ -42,9 +42,9 @@ test "a block that's taken back is a new one, and can be donated again" {
   expect inventory.take_back(518_555_2) fails NotDonated { block: 518_555_2 }
 
   inventory.set_center(518_555_2, "ALBANY")
-  center = inventory.propose().centers[0]
+  center = only_center(inventory)
   expect (center.spare, center.spare_after) == (2820, 1820)
-  expect center.picked.map(it => it.block) == [518_555_2]
+  expect ids(center.picked) == [518_555_2]
 
   expect inventory.donate(518_555_2) == no_numbers
   expect inventory.handover(518_555_2) == no_numbers

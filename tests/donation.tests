@@ -1,5 +1,5 @@
 import blockdonation { Assessment, BlockId, Handover, Inventory, NotHeld, Number, Reason, Refusal }
-import ./carriers { add_to, albany, mark_run, numbers, troy }
+import ./helpers { add_to, albany, mark_run, numbers, troy }
 
 expect albany().handover(212_555_5) fails NotHeld { block: 212_555_5 }
 

@@ -7,7 +7,7 @@ import blockdonation {
   contamination_limit,
 }
 import random
-import ./carriers { add_to }
+import ./helpers { add_to }
 
 expect contamination_limit == 100
 

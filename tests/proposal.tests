@@ -2,15 +2,7 @@ import blockdonation {
   Assessment, BlockId, CenterProposal, EmptyName, Inventory, NegativeForecast, NotHeld, Proposal,
   Refusal,
 }
-import ./carriers { add_to, albany, troy }
-
-fn ids(assessments: [Assessment]) -> List<BlockId> { assessments.map(it => it.block) }
-
-fn only_center(inventory: Inventory) -> CenterProposal {
-  centers = inventory.propose().centers
-  expect centers.size == 1
-  centers[0]
-}
+import ./helpers { add_to, albany, ids, numbers, only_center, troy, utica }
 
 fn albany_block(id: BlockId) -> Assessment {
   Assessment { block: id, contamination: 90, excess: 0, aging: 0 }
@@ -42,11 +34,7 @@ test "the highest of equal blocks is picked first, and the last block stays" {
 }
 
 test "the least contaminated block is tried first, and passed over if it can't be spared" {
-  var inventory = Inventory.new()
-  add_to(edit inventory, "UTICA", 315_555_0, 0)
-  add_to(edit inventory, "UTICA", 315_555_1, 100)
-  add_to(edit inventory, "UTICA", 315_555_2, 500)
-
+  var inventory = utica()
   inventory.set_forecast("UTICA", 1400)
   var center = only_center(inventory)
   expect ids(center.picked) == [315_555_0] and ids(center.kept) == [315_555_1]
@@ -89,7 +77,7 @@ test "an outdated pick is refused, and a block that wasn't picked can go instead
   expect center.spare == 2729 and ids(center.picked) == [518_555_1] and center.spare_after == 1819
 
   handover = inventory.donate(518_555_0)
-  expect handover.port_back.map(it => Int(it)) == List.filled_by(90, n => 518_555_0000 + n)
+  expect handover.port_back == numbers(518_555_0000, 518_555_0089)
   expect handover.ported_out.is_empty() and not inventory.holds(518_555_0)
   expect inventory.donate(518_555_1) fails Refusal { block: 518_555_1, reason: :short(91) }
 }
@@ -195,10 +183,7 @@ test "if every block is reserved, none is picked, and none can be donated" {
 }
 
 test "a reserved block is only listed as kept if it qualifies" {
-  var inventory = Inventory.new()
-  add_to(edit inventory, "UTICA", 315_555_0, 0)
-  add_to(edit inventory, "UTICA", 315_555_1, 100)
-  add_to(edit inventory, "UTICA", 315_555_2, 500)
+  var inventory = utica()
   inventory.set_forecast("UTICA", 1400)
   inventory.reserve(315_555_0)
   center = only_center(inventory)

@@ -1,5 +1,5 @@
 import blockdonation { NotHeld, Refusal, Reserved }
-import ./carriers { albany }
+import ./helpers { albany, ids, only_center }
 
 expect "{Reserved { block: 518_555_2 }}" == "block 5185552 can't be removed: it's reserved"
 
@@ -48,13 +48,13 @@ test "correcting a reserved block's records doesn't let it go to the pool" {
 
   inventory.add_block(518_555_2)
   inventory.set_center(518_555_2, "ALBANY")
-  center = inventory.propose().centers[0]
-  expect center.picked.map(it => it.block) == [518_555_1] and center.spare_after == 1820
+  center = only_center(inventory)
+  expect ids(center.picked) == [518_555_1] and center.spare_after == 1820
   expect inventory.donate(518_555_2) fails Refusal { block: 518_555_2, reason: :reserved }
 
   inventory.release(518_555_2)
   inventory.remove_block(518_555_2)
-  expect inventory.propose().centers[0].spare == 1820
+  expect only_center(inventory).spare == 1820
 }
 
 test "a reserved block can't be removed, even if it has no center and doesn't qualify" {

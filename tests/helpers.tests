@@ -1,9 +1,17 @@
-// The inventories that several tests start from.
+// Helpers that the tests share, and the inventories that they start from. There are no tests here.
 
-import blockdonation { BlockId, Inventory, Number, Status }
+import blockdonation { Assessment, BlockId, CenterProposal, Inventory, Number, Status }
 
 pub fn numbers(first: Int, last: Int) -> List<Number> {
   List.filled_by(last - first + 1, n => Number(first + n))
+}
+
+pub fn ids(assessments: [Assessment]) -> List<BlockId> { assessments.map(it => it.block) }
+
+pub fn only_center(inventory: Inventory) -> CenterProposal {
+  centers = inventory.propose().centers
+  expect centers.size == 1
+  centers[0]
 }
 
 // Gives a status to `count` of a block's numbers, from the one that ends in `first`.
@@ -31,5 +39,14 @@ pub fn troy() -> Inventory {
 pub fn albany() -> Inventory {
   var inventory = Inventory.new()
   for id in BlockId(518_555_0)..=BlockId(518_555_2) { add_to(edit inventory, "ALBANY", id, 90) }
+  inventory
+}
+
+// UTICA has an unused block, one at the limit and one over it, with 2,400 spare numbers in all.
+pub fn utica() -> Inventory {
+  var inventory = Inventory.new()
+  add_to(edit inventory, "UTICA", 315_555_0, 0)
+  add_to(edit inventory, "UTICA", 315_555_1, 100)
+  add_to(edit inventory, "UTICA", 315_555_2, 500)
   inventory
 }
