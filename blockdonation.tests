@@ -39,16 +39,10 @@ test "marking twice is the same as marking once" {
   expect not inventory.has(212_555_4321, :assigned)
 }
 
-test "a block that isn't held is refused, and stays out of the inventory" {
-  var inventory = inventory_of([212_555_4])
-  expect inventory.mark(212_555_5000, :assigned) fails NotHeld { block: 212_555_5 }
-  expect inventory.unmark(212_555_3999, :aging) fails NotHeld { block: 212_555_3 }
-  expect inventory.remove_block(212_555_5) fails NotHeld { block: 212_555_5 }
-  expect inventory == inventory_of([212_555_4])
-}
-
-test "a refusal names its block in full, however short or long the id is" {
+test "a block that isn't held is refused by its full id, and stays out of the inventory" {
   (number, id, message) = each(
+    (Number(212_555_3999), BlockId(212_555_3), "block 2125553 isn't in the inventory"),
+    (Number(212_555_5000), BlockId(212_555_5), "block 2125555 isn't in the inventory"),
     (Number(999), BlockId(0), "block 0 isn't in the inventory"),
     (Number(1_212_555_4321), BlockId(1_212_555_4), "block 12125554 isn't in the inventory"),
     (
@@ -57,12 +51,14 @@ test "a refusal names its block in full, however short or long the id is" {
       "block 999999999999999 isn't in the inventory",
     ),
   )
+  status = each(Status.all)
   var inventory = inventory_of([212_555_4])
-  expect inventory.mark(number, :assigned) fails NotHeld { block: id }
-  expect inventory.unmark(number, :assigned) fails NotHeld { block: id }
+  expect inventory.mark(number, status) fails NotHeld { block: id }
+  expect inventory.unmark(number, status) fails NotHeld { block: id }
   expect inventory.assess(id) fails NotHeld { block: id }
   expect inventory.remove_block(id) fails NotHeld { block: id }
   expect "{NotHeld { block: id }}" == message
+  expect inventory == inventory_of([212_555_4])
 }
 
 test "adding a block again keeps its records" {

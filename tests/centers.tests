@@ -26,16 +26,22 @@ test "adding a block again keeps its center, unless it was removed" {
 
 test "a block that isn't held is refused, and then an empty name" {
   var inventory = albany()
+  inventory.set_forecast("ALBANY", 1000)
+  proposal = inventory.propose()
   expect inventory.set_center(212_555_5, each("TROY", "")) fails NotHeld { block: 212_555_5 }
   expect inventory.center_of(212_555_5) fails NotHeld { block: 212_555_5 }
   expect inventory.set_center(518_555_0, "") fails EmptyName {}
   expect inventory.center_of(518_555_0) == "ALBANY"
+  expect inventory.propose() == proposal
 }
 
 test "an empty name is refused for a forecast, and then a negative number" {
   forecast = each(-1, Int.min_value())
   var inventory = albany()
+  inventory.set_forecast("ALBANY", 1000)
+  proposal = inventory.propose()
   expect inventory.set_forecast("", each(0, forecast)) fails EmptyName {}
   expect inventory.clear_forecast("") fails EmptyName {}
   expect inventory.set_forecast("ALBANY", forecast) fails NegativeForecast { forecast: forecast }
+  expect inventory.propose() == proposal
 }

@@ -26,7 +26,7 @@ test "a reload doesn't bring back a donated block" {
   expect inventory.is_donated(518_555_2)
 
   plan = inventory.plan()
-  expect ids(plan.offered) == [518_555_0, 518_555_1] and plan.withheld.is_empty()
+  expect plan.offered == albany().plan().offered[..2] and plan.withheld.is_empty()
   expect inventory.propose().centers.map(it => (it.spare, it.picked.size)) == [(1820, 0)]
   expect inventory.donate(518_555_1) fails Refusal { block: 518_555_1, reason: :short(90) }
 }
@@ -76,7 +76,7 @@ test "a block whose donation was refused isn't donated" {
   expect inventory.assess(518_555_2).contamination == 90
 }
 
-test "a donated block's lists are still those that its donation gave" {
+test "a donated block's lists are those that its donation gave, until it's taken back" {
   given = Handover {
     ported_out: numbers(518_555_2085, 518_555_2094),
     port_back: numbers(518_555_2000, 518_555_2084),
@@ -96,4 +96,7 @@ test "a donated block's lists are still those that its donation gave" {
   expect inventory.handover(518_555_2) == given
   expect inventory.handover(518_555_1)
     == Handover { ported_out: [], port_back: numbers(518_555_1000, 518_555_1089) }
+
+  inventory.take_back(518_555_2)
+  expect inventory.handover(518_555_2) == Handover { ported_out: [], port_back: [] }
 }

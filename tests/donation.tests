@@ -41,23 +41,6 @@ fn expect_refused(edit inventory: Inventory, id: BlockId, reason: Reason) {
   expect inventory.plan() == plan
 }
 
-test "a donated block isn't held, and its donation returns the numbers to hand over" {
-  var inventory = albany()
-  inventory.set_forecast("ALBANY", 1000)
-  mark_run(edit inventory, 518_555_0, 85, 10, :ported_out)
-  expect inventory.donate(518_555_0) == Handover {
-    ported_out: numbers(518_555_0085, 518_555_0094),
-    port_back: numbers(518_555_0000, 518_555_0084),
-  }
-
-  expect inventory.plan().offered == albany().plan().offered[1..]
-  expect_refused(edit inventory, 518_555_0, :not_held)
-
-  inventory.take_back(518_555_0)
-  expect inventory.center_of(518_555_0) is none
-  expect inventory.handover(518_555_0) == Handover { ported_out: [], port_back: [] }
-}
-
 test "a refusal gives the first reason that applies" {
   var inventory = Inventory.new()
   expect_refused(edit inventory, 212_555_4, :not_held)

@@ -1,7 +1,4 @@
-import blockdonation {
-  Assessment, BlockId, CenterProposal, EmptyName, Inventory, NegativeForecast, NotHeld, Proposal,
-  Refusal,
-}
+import blockdonation { Assessment, BlockId, CenterProposal, Inventory, Proposal, Refusal }
 import ./helpers { add_to, albany, ids, numbers, only_center, troy, utica }
 
 fn albany_block(id: BlockId) -> Assessment {
@@ -132,18 +129,6 @@ test "a block's spare numbers move with it, and a forecast outlasts its center's
   expect inventory.center_of(518_555_2) is none
   expect inventory.propose().centers.map(it => (it.name, it.spare, it.shortfall))
     == [("ALBANY", 1820, 0), ("TROY", 0, 0)]
-}
-
-test "refused calls leave the proposal as it was" {
-  var inventory = albany()
-  inventory.set_forecast("ALBANY", 1000)
-  proposal = inventory.propose()
-  expect inventory.set_center(212_555_5, "TROY") fails NotHeld { block: 212_555_5 }
-  expect inventory.center_of(212_555_5) fails NotHeld { block: 212_555_5 }
-  expect inventory.handover(212_555_5) fails NotHeld { block: 212_555_5 }
-  expect inventory.set_center(518_555_0, "") fails EmptyName {}
-  expect inventory.set_forecast("ALBANY", -1) fails NegativeForecast { forecast: -1 }
-  expect inventory.propose() == proposal
 }
 
 test "the next block is picked in place of a reserved one, until that's released" {
