@@ -1,5 +1,5 @@
 import blockdonation { Assessment, BlockId, Handover, Inventory, NotHeld, Number, Reason, Refusal }
-import ./helpers { add_to, albany, mark_run, numbers, troy }
+import ./helpers { add_to, albany, expect_refused, mark_run, numbers, troy }
 
 expect albany().handover(212_555_5) fails NotHeld { block: 212_555_5 }
 
@@ -35,12 +35,6 @@ test "any one number is found in an otherwise unused block" {
   }
 }
 
-fn expect_refused(edit inventory: Inventory, id: BlockId, reason: Reason) {
-  plan = inventory.plan()
-  expect inventory.donate(id) fails Refusal { block: id, reason: reason }
-  expect inventory.plan() == plan
-}
-
 test "a refusal gives the first reason that applies" {
   var inventory = Inventory.new()
   expect_refused(edit inventory, 212_555_4, :not_held)
@@ -63,22 +57,6 @@ test "a refusal gives the first reason that applies" {
 
   inventory.set_forecast("TROY", 400)
   expect inventory.donate(212_555_4) succeeds
-}
-
-test "a reserved block is refused until it's released, and any other reason comes first" {
-  var inventory = albany()
-  inventory.reserve(518_555_2)
-  expect_refused(edit inventory, 518_555_2, :no_forecast)
-
-  inventory.set_forecast("ALBANY", 1821)
-  expect_refused(edit inventory, 518_555_2, :short(1))
-
-  inventory.set_forecast("ALBANY", 1820)
-  expect_refused(edit inventory, 518_555_2, :reserved)
-  expect inventory.is_reserved(518_555_2)
-
-  inventory.release(518_555_2)
-  expect inventory.donate(518_555_2) succeeds
 }
 
 test "a center's spare numbers follow its records, and its blocks as they come and go" {

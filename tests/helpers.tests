@@ -1,6 +1,8 @@
 // Helpers that the tests share, and the inventories that they start from. There are no tests here.
 
-import blockdonation { Assessment, BlockId, CenterProposal, Inventory, Number, Status }
+import blockdonation {
+  Assessment, BlockId, CenterProposal, Inventory, Number, Reason, Refusal, Status,
+}
 
 pub fn numbers(first: Int, last: Int) -> List<Number> {
   List.filled_by(last - first + 1, n => Number(first + n))
@@ -12,6 +14,12 @@ pub fn only_center(inventory: Inventory) -> CenterProposal {
   centers = inventory.propose().centers
   expect centers.size == 1
   centers[0]
+}
+
+pub fn expect_refused(edit inventory: Inventory, id: BlockId, reason: Reason) {
+  plan = inventory.plan()
+  expect inventory.donate(id) fails Refusal { block: id, reason: reason }
+  expect inventory.plan() == plan
 }
 
 // Gives a status to `count` of a block's numbers, from the one that ends in `first`.

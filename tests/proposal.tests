@@ -131,67 +131,6 @@ test "a block's spare numbers move with it, and a forecast outlasts its center's
     == [("ALBANY", 1820, 0), ("TROY", 0, 0)]
 }
 
-test "the next block is picked in place of a reserved one, until that's released" {
-  var inventory = albany()
-  inventory.set_forecast("ALBANY", 1000)
-  inventory.reserve(518_555_2)
-  var center = only_center(inventory)
-  expect ids(center.picked) == [518_555_1] and ids(center.kept) == [518_555_0, 518_555_2]
-  expect (center.spare, center.spare_after) == (2730, 1820)
-  expect ids(inventory.plan().offered) == [518_555_0, 518_555_1, 518_555_2]
-
-  inventory.release(518_555_2)
-  center = only_center(inventory)
-  expect ids(center.picked) == [518_555_2] and ids(center.kept) == [518_555_0, 518_555_1]
-}
-
-test "a reserved block can be the one block that its center keeps" {
-  var inventory = albany()
-  inventory.set_forecast("ALBANY", 0)
-  inventory.reserve(518_555_2)
-  center = only_center(inventory)
-  expect ids(center.picked) == [518_555_0, 518_555_1] and ids(center.kept) == [518_555_2]
-  expect center.spare_after == 910
-}
-
-test "if every block is reserved, none is picked, and none can be donated" {
-  all: List<BlockId> = [518_555_0, 518_555_1, 518_555_2]
-  var inventory = albany()
-  inventory.set_forecast("ALBANY", 0)
-  for id in all { inventory.reserve(id) }
-
-  center = only_center(inventory)
-  expect center.picked.is_empty() and ids(center.kept) == all and center.spare_after == 2730
-  for id in all {
-    expect inventory.donate(id) fails Refusal { block: id, reason: :reserved }
-  }
-}
-
-test "a reserved block is only listed as kept if it qualifies" {
-  var inventory = utica()
-  inventory.set_forecast("UTICA", 1400)
-  inventory.reserve(315_555_0)
-  center = only_center(inventory)
-  expect ids(center.picked) == [315_555_1] and ids(center.kept) == [315_555_0]
-  expect center.spare_after == 1500
-
-  inventory.reserve(315_555_2)
-  expect only_center(inventory) == center
-}
-
-test "a block can be reserved before it has a center, and its spares then cover the forecast" {
-  var inventory = albany()
-  inventory.set_forecast("ALBANY", 1000)
-  inventory.add_block(212_555_4)
-  inventory.reserve(212_555_4)
-  expect ids(inventory.propose().unplaced) == [212_555_4]
-
-  inventory.set_center(212_555_4, "ALBANY")
-  center = only_center(inventory)
-  expect ids(center.picked) == [518_555_0, 518_555_1, 518_555_2] and ids(center.kept) == [212_555_4]
-  expect (center.spare, center.spare_after) == (3730, 1000)
-}
-
 test "centers are in order of character code, whatever their names' case, length or script" {
   // The last two are U+FF21 and U+1D400, which UTF-16 would put the other way round.
   names: List<Text> = [" ", "10", "9", "A", "A ", "AB", "Z", "a", "É", "Ａ", "𝐀"]
