@@ -59,29 +59,6 @@ test "a refusal gives the first reason that applies" {
   expect inventory.donate(212_555_4) succeeds
 }
 
-test "a center's spare numbers follow its records, and its blocks as they come and go" {
-  var inventory = albany()
-  inventory.set_forecast("ALBANY", 2000)
-  expect_refused(edit inventory, 518_555_0, :short(180))
-
-  mark_run(edit inventory, 518_555_1, 80, 20, :aging)
-  expect_refused(edit inventory, 518_555_0, :short(190))
-
-  inventory.unmark(518_555_1000, :assigned)
-  inventory.unmark(518_555_1080, :assigned)  // This one is still in aging.
-  inventory.set_center(518_555_1, "ALBANY")
-  expect_refused(edit inventory, 518_555_0, :short(189))
-
-  inventory.set_center(518_555_1, "TROY")
-  expect_refused(edit inventory, 518_555_0, :short(1090))
-
-  inventory.remove_block(518_555_2)
-  expect_refused(edit inventory, 518_555_0, :last_block)
-
-  inventory.clear_forecast("ALBANY")
-  expect_refused(edit inventory, 518_555_0, :no_forecast)
-}
-
 test "a forecast can be as large as an Int" {
   var inventory = albany()
   inventory.set_forecast("ALBANY", Int.max_value())

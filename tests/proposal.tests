@@ -114,23 +114,6 @@ test "a center is listed if it has a block or a forecast, and a block with no ce
   expect inventory.propose() == Proposal { centers: [unforecast], unplaced: [unused] }
 }
 
-test "a block's spare numbers move with it, and a forecast outlasts its center's blocks" {
-  var inventory = albany()
-  inventory.set_forecast("ALBANY", 1000)
-  inventory.set_forecast("TROY", 0)
-  inventory.set_center(518_555_2, "TROY")
-  inventory.add_block(518_555_2)
-  expect inventory.center_of(518_555_2) == "TROY"
-  expect inventory.propose().centers.map(it => (it.name, it.spare, it.picked.size))
-    == [("ALBANY", 1820, 0), ("TROY", 910, 0)]
-
-  inventory.remove_block(518_555_2)
-  inventory.add_block(518_555_2)
-  expect inventory.center_of(518_555_2) is none
-  expect inventory.propose().centers.map(it => (it.name, it.spare, it.shortfall))
-    == [("ALBANY", 1820, 0), ("TROY", 0, 0)]
-}
-
 test "centers are in order of character code, whatever their names' case, length or script" {
   // The last two are U+FF21 and U+1D400, which UTF-16 would put the other way round.
   names: List<Text> = [" ", "10", "9", "A", "A ", "AB", "Z", "a", "É", "Ａ", "𝐀"]

@@ -1,4 +1,4 @@
-import blockdonation { BlockId, NotHeld, Refusal, Reserved }
+import blockdonation { Assessment, BlockId, NotHeld, Refusal, Reserved }
 import ./helpers { albany, expect_refused, ids, only_center, utica }
 
 expect "{Reserved { block: 518_555_2 }}" == "block 5185552 can't be removed: it's reserved"
@@ -141,4 +141,18 @@ test "a reserved block is refused until it's released, and any other reason come
 
   inventory.release(518_555_2)
   expect inventory.donate(518_555_2) succeeds
+}
+
+test "a reserved block that stops qualifying is refused for that, and still can't be removed" {
+  var inventory = albany()
+  inventory.set_forecast("ALBANY", 1000)
+  inventory.reserve(518_555_2)
+  inventory.mark(518_555_2999, :aging)
+  assessment = Assessment { block: 518_555_2, contamination: 90, excess: 0, aging: 1 }
+  expect_refused(edit inventory, 518_555_2, :unqualified(assessment))
+  expect inventory.remove_block(518_555_2) fails Reserved { block: 518_555_2 }
+
+  center = only_center(inventory)
+  expect (center.spare, center.spare_after) == (2729, 1819)
+  expect ids(center.picked) == [518_555_1] and ids(center.kept) == [518_555_0]
 }
