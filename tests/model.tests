@@ -1,189 +1,129 @@
-// Compares the package with a plain model that's written from the spec, and has no bitmaps.
-// It sees only what the package's users do, so it also checks that each call is public.
+// Compares the package with a plain model that's written from the spec. The model has no bitmaps
+// and no running totals, and calls none of the package's code. This file sees only what the
+// package's users do, so it also checks that each call is public.
 
 import blockdonation {
   Assessment, BlockId, CenterProposal, Donated, EmptyName, Handover, Inventory, NegativeForecast,
-  NotDonated, NotHeld, Number, Plan, Proposal, Reason, Refusal, Reserved, Status, block_of,
+  NotDonated, NotHeld, Number, Plan, Proposal, Refusal, Reserved, Status, block_of,
   contamination_limit,
 }
 import random
-import ./helpers { add_to }
 
 expect contamination_limit == 100
 
-// With only three blocks, steps often meet in the same one. They're counted from `Model.first`.
-type SmallId = Int where 0 <= it < 3
-
-// Runs are long enough to cross slices and to take a block to either side of the limit.
-data Run { block: SmallId, start: Int where 0 <= it < 1000, size: Int where 1 <= it <= 120 }
-
-type Step = add(SmallId) | remove(SmallId) | mark(Run, Status) | unmark(Run, Status)
-
+// The model has each of the inventory's calls, under the same name and with the same failures.
 type Model {
-  first: Int,
-  held: Set<Int> = Set(),
-  records: Set<(Int, Status)> = Set(),
-  centers: Map<Int, Text> = Map(),
+  held: Set<BlockId> = Set(),
+  records: Set<(Number, Status)> = Set(),
+  centers: Map<BlockId, Text> = Map(),
   forecasts: Map<Text, Int> = Map(),
-  reserved: Set<Int> = Set(),
-  donated: Map<Int, Handover> = Map(),
+  reserved: Set<BlockId> = Set(),
+  donated: Map<BlockId, Handover> = Map(),
 }
 
-fn Model.forget(edit self, block: Int) {
-  @held.retain(other => other != block)
-  @records.retain(((number, _)) => number / 1000 != block)
-  @centers.retain((other, _) => other != block)
+fn model_block_of(number: Number) -> BlockId { BlockId(Int(number) / 1000) }
+
+fn Model.holds(self, id: BlockId) -> Bool { @held.has(id) }
+
+fn Model.check_held(self, id: BlockId) {
+  if not @holds(id) { fail NotHeld { block: id } }
 }
+
+fn Model.add_block(edit self, id: BlockId) {
+  if @is_donated(id) { fail Donated { block: id } }
+  @held.add(id)
+}
+
+fn Model.remove_block(edit self, id: BlockId) {
+  if @is_reserved(id) { fail Reserved { block: id } }
+  @held.retain(other => other != id)
+  @records.retain(((number, _)) => model_block_of(number) != id)
+  @centers.retain((other, _) => other != id)
+}
+
+fn Model.has(self, number: Number, status: Status) -> Bool { @records.has((number, status)) }
+
+fn Model.mark(edit self, number: Number, status: Status) {
+  @check_held(model_block_of(number))
+  @records.add((number, status))
+}
+
+fn Model.unmark(edit self, number: Number, status: Status) {
+  @check_held(model_block_of(number))
+  _ = @records.swap_remove((number, status))
+}
+
+// The numbers in these blocks that have any of these statuses.
+fn Model.numbers_with(self, blocks: [BlockId], statuses: [Status]) -> Set<Number> {
+  var numbers = Set<Number>()
+  for (number, status) in @records {
+    if blocks.has(model_block_of(number)) and statuses.has(status) { numbers.add(number) }
+  }
+
+  numbers
+}
+
+fn Model.assess(self, id: BlockId) -> Assessment {
+  @check_held(id)
+  contamination = @numbers_with([id], [:assigned, :ported_out]).size
+  aging = @numbers_with([id], [:aging]).size
+  Assessment { block: id, contamination, excess: max(contamination - 100, 0), aging }
+}
+
+fn qualifies(assessment: Assessment) -> Bool { assessment.excess == 0 and assessment.aging == 0 }
 
 fn Model.plan(self) -> Plan {
-  var plan = Plan { offered: [], withheld: [] }
-  for block in @held.keys().sorted() {
-    var contaminating = Set<Int>(), aging = 0
-    for (number, status) in @records {
-      if number / 1000 != block { continue }
-      if status == :aging { aging += 1 } else { contaminating.add(number) }
-    }
-
-    contamination = contaminating.size
-    excess = if contamination > 100 { contamination - 100 } else { 0 }
-    assessment = Assessment { block: BlockId(block), contamination, excess, aging }
-    if excess == 0 and aging == 0 {
-      plan.offered.push(assessment)
-    } else {
-      plan.withheld.push(assessment)
-    }
-  }
-
-  plan
+  all = @held.keys().sorted().map(id => @assess(id))
+  Plan { offered: all.filter(it => qualifies(it)), withheld: all.filter(it => not qualifies(it)) }
 }
 
-// A run that passes the end of its block carries on into the next, which may not be held.
-fn Run.numbers(self, first: Int) -> List<Int> {
-  List.filled_by(@size, n => (first + @block) * 1000 + @start + n)
+fn Model.center_of(self, id: BlockId) -> Text? {
+  @check_held(id)
+  @centers.get(id)
 }
 
-fn take_step(edit inventory: Inventory, edit model: Model, step: Step) {
-  match step {
-    :add(small) => {
-      block = model.first + small
-      id = BlockId(block)
-      if model.donated.has(block) {
-        expect inventory.add_block(id) fails Donated { block: id }
-      } else {
-        inventory.add_block(id)
-        model.held.add(block)
-      }
-    }
-    :remove(small) => {
-      block = model.first + small
-      id = BlockId(block)
-      if model.reserved.has(block) {
-        expect inventory.remove_block(id) fails Reserved { block: id }
-      } else if model.held.has(block) {
-        inventory.remove_block(id)
-        model.forget(block)
-      } else {
-        expect inventory.remove_block(id) fails NotHeld { block: id }
-      }
-    }
-    :mark(run, status) => for number in run.numbers(model.first) {
-      if model.held.has(number / 1000) {
-        inventory.mark(Number(number), status)
-        model.records.add((number, status))
-      } else {
-        id = BlockId(number / 1000)
-        expect inventory.mark(Number(number), status) fails NotHeld { block: id }
-      }
-    }
-    :unmark(run, status) => for number in run.numbers(model.first) {
-      if model.held.has(number / 1000) {
-        inventory.unmark(Number(number), status)
-        _ = model.records.swap_remove((number, status))
-      } else {
-        id = BlockId(number / 1000)
-        expect inventory.unmark(Number(number), status) fails NotHeld { block: id }
-      }
-    }
-  }
+fn Model.set_center(edit self, id: BlockId, center: Str) {
+  @check_held(id)
+  if center == "" { fail EmptyName {} }
+  @centers[id] = center
 }
 
-fn expect_same_blocks(inventory: Inventory, model: Model) {
-  plan = model.plan()
-  expect inventory.plan() == plan
-  for offer in plan.offered {
-    expect inventory.assess(offer.block) == offer and offer.is_eligible()
-  }
-
-  for kept in plan.withheld {
-    expect inventory.assess(kept.block) == kept and not kept.is_eligible()
-  }
-
-  for block in model.first..=model.first + 3 {
-    id = BlockId(block)
-    expect inventory.holds(id) == model.held.has(block)
-    if not model.held.has(block) { expect inventory.assess(id) fails NotHeld { block: id } }
-  }
+fn Model.set_forecast(edit self, center: Str, forecast: Int) {
+  if center == "" { fail EmptyName {} }
+  if forecast < 0 { fail NegativeForecast { forecast } }
+  @forecasts[center] = forecast
 }
 
-fn expect_same_numbers(inventory: Inventory, model: Model, run: Run) {
-  for number in run.numbers(model.first) {
-    expect block_of(Number(number)) == BlockId(number / 1000)
-    for status in Status.all {
-      expect inventory.has(Number(number), status) == model.records.has((number, status))
-    }
-  }
+fn Model.clear_forecast(edit self, center: Str) {
+  if center == "" { fail EmptyName {} }
+  @forecasts.swap_remove(center)
 }
 
-test "the inventory agrees with the model after every step" (steps: List<Step>) {
-  // These are the lowest ids, ids with a country code, and the highest.
-  first = each(0, 1_212_555_4, 999_999_999_999_996)
-  var inventory = Inventory.new(), model = Model { first }
-  for block in [1, 0] { take_step(edit inventory, edit model, :add(block)) }
-
-  for step in steps {
-    take_step(edit inventory, edit model, step)
-    expect_same_blocks(inventory, model)
-    if step is :mark(run, _) | :unmark(run, _) { expect_same_numbers(inventory, model, run) }
-  }
+fn Model.is_reserved(self, id: BlockId) -> Bool {
+  @check_held(id)
+  @reserved.has(id)
 }
 
-// The rest is about rate centers. The model keeps no totals, and counts them afresh each time.
-
-// Steps about numbers reach the lowest three of these blocks.
-type CenterBlock = Int where 0 <= it < 6
-
-type Demand = Int where -1 <= it <= 6000
-type Margin = Int where -1 <= it <= 1
-type NearLimit = Int where 0 <= it <= 110
-
-table Name   | text: Str {
-  albany     | "ALBANY"
-  lower_case | "Albany"
-  empty      | ""
+fn Model.reserve(edit self, id: BlockId) {
+  @check_held(id)
+  @reserved.add(id)
 }
 
-type CenterStep =
-  | record(Step)
-  | place(CenterBlock, Name)
-  | forecast(Name, Demand)
-  | tighten(CenterBlock, Margin)  // This forecasts about what would be left without the block.
-  | clear(Name)
-  | donate(CenterBlock)
-  | take_back(CenterBlock)
-  | reserve(CenterBlock)
-  | release(CenterBlock)
-
-fn Model.blocks_in(self, center: Str) -> List<Int> {
-  @held.keys().filter(block => @centers.get(block) == center)
+fn Model.release(edit self, id: BlockId) {
+  @check_held(id)
+  _ = @reserved.swap_remove(id)
 }
 
-fn Model.spare_in(self, blocks: [Int]) -> Int {
-  taken = @records.keys().map(it => it.0).filter(number => blocks.has(number / 1000))
-  1000 * blocks.size - Set.of(taken).size
+fn Model.blocks_in(self, center: Str) -> List<BlockId> {
+  @held.keys().filter(id => @centers.get(id) == center)
 }
 
-fn Model.spare_without(self, center: Str, block: Int) -> Int {
-  @spare_in(@blocks_in(center).filter(other => other != block))
+fn Model.spare_in(self, blocks: [BlockId]) -> Int {
+  1000 * blocks.size - @numbers_with(blocks, Status.all).size
+}
+
+fn Model.spare_without(self, center: Str, id: BlockId) -> Int {
+  @spare_in(@blocks_in(center).filter(other => other != id))
 }
 
 fn Model.propose(self) -> Proposal {
@@ -192,11 +132,11 @@ fn Model.propose(self) -> Proposal {
   for name in Set.of(@centers.values() + @forecasts.keys()).keys().sorted() {
     blocks = @blocks_in(name)
     forecast = @forecasts.get(name)
-    qualifying = plan.offered.filter(it => blocks.has(Int(it.block)))
+    qualifying = plan.offered.filter(it => blocks.has(it.block))
     var left = blocks
     for candidate in qualifying.reversed().sorted_by(it => it.contamination) {
-      if @reserved.has(Int(candidate.block)) { continue }
-      rest = left.filter(block => block != Int(candidate.block))
+      if @reserved.has(candidate.block) { continue }
+      rest = left.filter(id => id != candidate.block)
       if forecast is some(needed) and rest.size >= 1 and @spare_in(rest) >= needed { left = rest }
     }
 
@@ -206,140 +146,210 @@ fn Model.propose(self) -> Proposal {
       spare: @spare_in(blocks),
       spare_after: @spare_in(left),
       shortfall: max((forecast else 0) - @spare_in(blocks), 0),
-      picked: qualifying.filter(it => not left.has(Int(it.block))),
-      kept: qualifying.filter(it => left.has(Int(it.block))),
+      picked: qualifying.filter(it => not left.has(it.block)),
+      kept: qualifying.filter(it => left.has(it.block)),
     })
   }
 
   all = (plan.offered + plan.withheld).sorted_by(it => it.block)
-  Proposal { centers, unplaced: all.filter(it => not @centers.has(Int(it.block))) }
+  Proposal { centers, unplaced: all.filter(it => not @centers.has(it.block)) }
 }
 
-fn Model.refusal(self, block: Int) -> Reason? {
-  if not @held.has(block) { return :not_held }
-  if @plan().withheld.first_where(it => Int(it.block) == block) is some(assessment) {
-    return :unqualified(assessment)
+fn Model.handover(self, id: BlockId) -> Handover {
+  if @donated.get(id) is some(given) { return given }
+  @check_held(id)
+  ported_out = @numbers_with([id], [:ported_out])
+  port_back = @numbers_with([id], [:assigned]).difference(ported_out)
+  Handover { ported_out: ported_out.keys().sorted(), port_back: port_back.keys().sorted() }
+}
+
+fn Model.donate(edit self, id: BlockId) -> Handover {
+  assessment = @assess(id) catch _ { fail Refusal { block: id, reason: :not_held } }
+  if not qualifies(assessment) { fail Refusal { block: id, reason: :unqualified(assessment) } }
+  center = @centers.get(id) else fail Refusal { block: id, reason: :no_center }
+  forecast = @forecasts.get(center) else fail Refusal { block: id, reason: :no_forecast }
+  if @blocks_in(center) == [id] { fail Refusal { block: id, reason: :last_block } }
+  left = @spare_without(center, id)
+  if left < forecast { fail Refusal { block: id, reason: :short(forecast - left) } }
+  if @reserved.has(id) { fail Refusal { block: id, reason: :reserved } }
+
+  given = @handover(id)
+  @remove_block(id)
+  @donated[id] = given
+  given
+}
+
+fn Model.is_donated(self, id: BlockId) -> Bool { @donated.has(id) }
+
+fn Model.take_back(edit self, id: BlockId) {
+  if not @is_donated(id) { fail NotDonated { block: id } }
+  @donated.swap_remove(id)
+  @held.add(id)
+}
+
+// A call is compared by making it on both, and expecting the same answer or the same failure.
+
+// Failures of several types have no `==`, so each gets a case.
+type Outcome<T> =
+  | answer(T)
+  | donated(Donated)
+  | empty_name
+  | negative_forecast(NegativeForecast)
+  | not_donated(NotDonated)
+  | not_held(NotHeld)
+  | refusal(Refusal)
+  | reserved(Reserved)
+
+fn outcome_of<T: Owned>(
+  call: fn() -> T fails Donated | EmptyName | NegativeForecast | NotDonated | NotHeld | Refusal | Reserved,
+) -> Outcome<T> {
+  answer = call() catch e {
+    return match e {
+      Donated(failure) => :donated(failure)
+      EmptyName(_) => :empty_name
+      NegativeForecast(failure) => :negative_forecast(failure)
+      NotDonated(failure) => :not_donated(failure)
+      NotHeld(failure) => :not_held(failure)
+      Refusal(failure) => :refusal(failure)
+      Reserved(failure) => :reserved(failure)
+    }
   }
 
-  center = @centers.get(block) else return :no_center
-  forecast = @forecasts.get(center) else return :no_forecast
-  if @blocks_in(center) == [block] { return :last_block }
-  left = @spare_without(center, block)
-  if left < forecast { return :short(forecast - left) }
-  if @reserved.has(block) { :reserved } else { none }
+  :answer(answer)
 }
 
-fn Model.numbers_with(self, block: Int, status: Status) -> List<Number> {
-  @records.keys()
-    .filter(it => it.0 / 1000 == block and it.1 == status)
-    .map(it => Number(it.0))
-    .sorted()
+fn expect_same<T: Owned + Equal>(
+  real: fn() -> T fails Donated | EmptyName | NegativeForecast | NotDonated | NotHeld | Refusal | Reserved,
+  plain: fn() -> T fails Donated | EmptyName | NegativeForecast | NotDonated | NotHeld | Refusal | Reserved,
+) {
+  expect outcome_of(real) == outcome_of(plain)
 }
 
-fn Model.handover(self, block: Int) -> Handover {
-  ported_out = @numbers_with(block, :ported_out)
-  port_back = @numbers_with(block, :assigned).filter(number => not ported_out.has(number))
-  Handover { ported_out, port_back }
+// With only six blocks, steps often meet in the same one. They're counted from `Trial.first`.
+const block_count = 6
+
+type SmallId = Int where 0 <= it < block_count
+type Demand = Int where -1 <= it <= 6000
+type Margin = Int where -1 <= it <= 1
+
+// Runs are long enough to cross slices and to take a block to either side of the limit.
+data Run { start: Int where 0 <= it < 1000, size: Int where 1 <= it <= 120 }
+
+table Name   | text: Str {
+  albany     | "ALBANY"
+  lower_case | "Albany"
+  empty      | ""
 }
 
-fn set_forecast(edit inventory: Inventory, edit model: Model, center: Str, forecast: Int) {
-  if center == "" {
-    expect inventory.set_forecast(center, forecast) fails EmptyName {}
-  } else if forecast < 0 {
-    expect inventory.set_forecast(center, forecast) fails NegativeForecast { forecast: forecast }
-  } else {
-    inventory.set_forecast(center, forecast)
-    model.forecasts[center] = forecast
-  }
+type Action =
+  | add
+  | remove
+  | mark(Run, Status)
+  | unmark(Run, Status)
+  | place(Name)
+  | forecast(Name, Demand)
+  | clear(Name)
+  | reserve
+  | release
+  | donate
+  | take_back
+  // Chance would seldom land within one of the limit or of a forecast, so these aim there.
+  | fill(Margin)
+  | tighten(Margin)
+  | tighten_and_donate(Margin)
+
+data Step { block: SmallId, action: Action }
+
+// An inventory and a model that have been given the same calls.
+type Trial { first: Int, inventory: Inventory = Inventory.new(), model: Model = Model {} }
+
+// A run that passes the end of its block carries on into the next, which may not be held. After
+// the last block, that's the first.
+fn Trial.numbers_in(self, block: SmallId, run: Run) -> List<Number> {
+  start = block * 1000 + run.start
+  List.filled_by(run.size, n => Number(@first * 1000 + (start + n) % (block_count * 1000)))
 }
 
-fn take_center_step(edit inventory: Inventory, edit model: Model, step: CenterStep) {
-  match step {
-    :record(inner) => take_step(edit inventory, edit model, inner)
-    :place(small, name) => {
-      block = model.first + small
-      id = BlockId(block)
-      if not model.held.has(block) {
-        expect inventory.set_center(id, name.text) fails NotHeld { block: id }
-      } else if name == :empty {
-        expect inventory.set_center(id, name.text) fails EmptyName {}
-      } else {
-        inventory.set_center(id, name.text)
-        model.centers[block] = name.text
-      }
+fn Trial.take_step(edit self, block: SmallId, action: Action) {
+  id = BlockId(@first + block)
+  match action {
+    :add => expect_same(() => @inventory.add_block(id), () => @model.add_block(id))
+    :remove => expect_same(() => @inventory.remove_block(id), () => @model.remove_block(id))
+    :mark(run, status) => for number in @numbers_in(block, run) { @mark(number, status) }
+    :unmark(run, status) => for number in @numbers_in(block, run) { @unmark(number, status) }
+    :place(name) => expect_same(
+      () => @inventory.set_center(id, name.text),
+      () => @model.set_center(id, name.text),
+    )
+    :forecast(name, count) => @set_forecast(name.text, count)
+    :clear(name) => expect_same(
+      () => @inventory.clear_forecast(name.text),
+      () => @model.clear_forecast(name.text),
+    )
+    :reserve => expect_same(() => @inventory.reserve(id), () => @model.reserve(id))
+    :release => expect_same(() => @inventory.release(id), () => @model.release(id))
+    :donate => expect_same(() => @inventory.donate(id), () => @model.donate(id))
+    :take_back => expect_same(() => @inventory.take_back(id), () => @model.take_back(id))
+    :fill(margin) => @fill(id, 100 + margin)
+    :tighten(margin) => {
+      // Only a block that qualifies can meet the forecast, so one of those is chosen.
+      offered = @model.plan().offered.filter(it => @model.centers.has(it.block))
+      if not offered.is_empty() { @tighten(offered[block % offered.size].block, margin) }
     }
-    :forecast(name, forecast) => set_forecast(edit inventory, edit model, name.text, forecast)
-    :tighten(small, extra) => if model.centers.get(model.first + small) is some(center) {
-      forecast = model.spare_without(center, model.first + small) + extra
-      set_forecast(edit inventory, edit model, center, forecast)
-    }
-    :clear(:empty) => expect inventory.clear_forecast("") fails EmptyName {}
-    :clear(name) => {
-      inventory.clear_forecast(name.text)
-      model.forecasts.swap_remove(name.text)
-    }
-    :donate(small) => {
-      block = model.first + small
-      id = BlockId(block)
-      if model.refusal(block) is some(reason) {
-        expect inventory.donate(id) fails Refusal { block: id, reason: reason }
-      } else {
-        given = model.handover(block)
-        expect inventory.donate(id) == given
-        model.forget(block)
-        model.donated[block] = given
-      }
-    }
-    :take_back(small) => {
-      block = model.first + small
-      id = BlockId(block)
-      if model.donated.has(block) {
-        inventory.take_back(id)
-        model.donated.swap_remove(block)
-        model.held.add(block)
-      } else {
-        expect inventory.take_back(id) fails NotDonated { block: id }
-      }
-    }
-    :reserve(small) => {
-      block = model.first + small
-      id = BlockId(block)
-      if model.held.has(block) {
-        inventory.reserve(id)
-        model.reserved.add(block)
-      } else {
-        expect inventory.reserve(id) fails NotHeld { block: id }
-      }
-    }
-    :release(small) => {
-      block = model.first + small
-      id = BlockId(block)
-      if model.held.has(block) {
-        inventory.release(id)
-        _ = model.reserved.swap_remove(block)
-      } else {
-        expect inventory.release(id) fails NotHeld { block: id }
-      }
+    :tighten_and_donate(margin) => {
+      @tighten(id, margin)
+      @take_step(block, :donate)
     }
   }
 }
 
-fn expect_same_centers(inventory: Inventory, model: Model) {
-  expect inventory.propose() == model.propose()
-  for block in model.first..model.first + 6 {
-    id = BlockId(block)
-    expect inventory.is_donated(id) == model.donated.has(block)
-    if model.held.has(block) {
-      expect inventory.center_of(id) == model.centers.get(block)
-      expect inventory.handover(id) == model.handover(block)
-      expect inventory.is_reserved(id) == model.reserved.has(block)
-    } else {
-      expect inventory.center_of(id) fails NotHeld { block: id }
-      expect inventory.is_reserved(id) fails NotHeld { block: id }
-      if model.donated.get(block) is some(given) {
-        expect inventory.handover(id) == given
-      } else {
-        expect inventory.handover(id) fails NotHeld { block: id }
+fn Trial.mark(edit self, number: Number, status: Status) {
+  expect_same(() => @inventory.mark(number, status), () => @model.mark(number, status))
+}
+
+fn Trial.unmark(edit self, number: Number, status: Status) {
+  expect_same(() => @inventory.unmark(number, status), () => @model.unmark(number, status))
+}
+
+fn Trial.set_forecast(edit self, name: Str, count: Int) {
+  expect_same(() => @inventory.set_forecast(name, count), () => @model.set_forecast(name, count))
+}
+
+// Leaves a block with its lowest `count` numbers assigned, and no other status.
+fn Trial.fill(edit self, id: BlockId, count: Int) {
+  for (number, status) in @model.records.keys() {
+    if model_block_of(number) == id { @unmark(number, status) }
+  }
+
+  for offset in 0..count { @mark(Number(Int(id) * 1000 + offset), :assigned) }
+}
+
+// Forecasts what the block's center would have left without it, give or take the margin.
+fn Trial.tighten(edit self, id: BlockId, margin: Margin) {
+  center = @model.centers.get(id) else return
+  @set_forecast(center, @model.spare_without(center, id) + margin)
+}
+
+// Asks both about every block, and about the numbers that the last step named.
+fn Trial.expect_same_answers(self, last: Step) {
+  expect @inventory.plan() == @model.plan()
+  expect @inventory.propose() == @model.propose()
+  for block in 0..block_count {
+    id = BlockId(@first + block)
+    expect @inventory.holds(id) == @model.holds(id)
+    expect @inventory.is_donated(id) == @model.is_donated(id)
+    expect_same(() => @inventory.assess(id), () => @model.assess(id))
+    expect_same(() => @inventory.assess(id).is_eligible(), () => qualifies(@model.assess(id)))
+    expect_same(() => @inventory.center_of(id), () => @model.center_of(id))
+    expect_same(() => @inventory.is_reserved(id), () => @model.is_reserved(id))
+    expect_same(() => @inventory.handover(id), () => @model.handover(id))
+  }
+
+  if last.action is :mark(run, _) | :unmark(run, _) {
+    for number in @numbers_in(last.block, run) {
+      expect block_of(number) == model_block_of(number)
+      for status in Status.all {
+        expect @inventory.has(number, status) == @model.has(number, status)
       }
     }
   }
@@ -358,27 +368,43 @@ fn expect_proposal_can_be_followed(take inventory: Inventory, seed: u64) {
   expect inventory.propose().centers.map(it => it.spare) == centers.map(it => it.spare_after)
 }
 
-test "the centers agree with the model after every step" (
-  assigned: [NearLimit; 6],
-  steps: List<CenterStep>,
+// These are the lowest ids, ids with a country code, and the highest.
+fn new_trial() -> Trial { Trial { first: each(0, 1_212_555_4, 999_999_999_999_994) } }
+
+// These steps crowd into three blocks, so that runs often overlap. The test takes a fixed number of
+// them, since generated lists of such a narrow type come out short.
+type RecordStep = Step
+  where it.block < 3 and it.action is :add | :remove | :mark(_, _) | :unmark(_, _)
+
+test "the inventory agrees with the model as records pile up" (steps: [RecordStep; 50]) {
+  var trial = new_trial()
+  for block in [1, 0] { trial.take_step(block, :add) }
+
+  for step in steps {
+    trial.take_step(step.block, step.action)
+    trial.expect_same_answers(step)
+  }
+}
+
+type NearLimit = Int where 0 <= it <= 110
+
+test "the inventory agrees with the model after steps of every kind" (
+  assigned: [NearLimit; block_count],
+  steps: List<Step>,
   seed: u64,
 ) {
   // ALBANY starts with all six blocks, and can spare about half of them.
-  first = each(0, 999_999_999_999_994)
-  var inventory = Inventory.new(), model = Model { first }
-  set_forecast(edit inventory, edit model, "ALBANY", 2850)
-  for small in [3, 0, 5, 1, 4, 2] {
-    block = first + small
-    add_to(edit inventory, "ALBANY", BlockId(block), assigned[small])
-    model.held.add(block)
-    model.centers[block] = "ALBANY"
-    for n in 0..assigned[small] { model.records.add((block * 1000 + n, :assigned)) }
+  var trial = new_trial()
+  trial.set_forecast("ALBANY", 2850)
+  for block in [3, 0, 5, 1, 4, 2] {
+    trial.take_step(block, :add)
+    trial.take_step(block, :place(:albany))
+    trial.fill(BlockId(trial.first + block), assigned[block])
   }
 
   for step in steps {
-    take_center_step(edit inventory, edit model, step)
-    expect_same_blocks(inventory, model)
-    expect_same_centers(inventory, model)
-    expect_proposal_can_be_followed(inventory, seed)
+    trial.take_step(step.block, step.action)
+    trial.expect_same_answers(step)
+    expect_proposal_can_be_followed(trial.inventory, seed)
   }
 }
