@@ -7,7 +7,7 @@ must be proved
 must not panic
 must terminate
 
-part centers, donated, donation, proposal, reservations
+part centers, changes, donated, donation, proposal, reservations
 part proofs/blockdonation, proofs/centers, proofs/proposal
 
 import ./block as thousand { Block, Offset, block_size }
@@ -40,7 +40,9 @@ pub type Inventory {
 
   // A block that has gone to the pool isn't held, and its donation stands until it's taken back.
   claim every id: BlockId { not (@donated.has(id) and @blocks.has(id)) }
-  claim every pub method except [donate, take_back] { same_donations(old self, self) }
+  claim every pub method except [donate, take_back] {
+    every id: BlockId { @donation(id) == (old self).donation(id) }
+  }
 
   // A reserved block stays held and reserved until it's released.
   claim every pub method except [release] { keeps_reservations(old self, self) }
@@ -97,7 +99,8 @@ pub fn Inventory.add_block(edit self, id: BlockId) fails Donated {
   claim fails == (old self).is_donated(id)
   claim if fails Donated { block } { block == id }
   claim if fails { identical(self, old self) }
-  claim if succeeds { gains_only(old self, self, id) }
+  claim if succeeds { @holds(id) }
+  claim changes_only(old self, self, [:held(id)])
 
   if @is_donated(id) { fail Donated { block: id } }
   if not @holds(id) { @blocks[id] = Holding { block: Block.new() } }
@@ -111,7 +114,8 @@ pub fn Inventory.remove_block(edit self, id: BlockId) fails NotHeld | Reserved {
   claim if fails NotHeld { block } { block == id }
   claim if fails Reserved { block } { block == id }
   claim if fails { identical(self, old self) }
-  claim if succeeds { lacks_only(old self, self, id) }
+  claim if succeeds { @has_forgotten(id) }
+  claim changes_only(old self, self, [:whole_block(id)])
 
   holding = @blocks.get(id) else fail NotHeld { block: id }
   if holding.is_reserved { fail Reserved { block: id } }
@@ -135,13 +139,9 @@ pub fn Inventory.has(self, number: Number, status: Status) -> Bool {
 pub fn Inventory.mark(edit self, number: Number, status: Status) fails NotHeld {
   claim fails == not (old self).holds(block_of(number))
   claim if fails NotHeld { block } { block == block_of(number) }
-  claim if succeeds {
-    @has(number, status) and differs_only_at(old self, self, number, status)
-  }
-
-  claim same_centers(old self, self) and same_forecasts(old self, self)
-  claim same_reservations(old self, self)
   claim if fails { identical(self, old self) }
+  claim if succeeds { @has(number, status) }
+  claim changes_only(old self, self, [:status(number, status)])
 
   @set(number, status, true)
 }
@@ -150,13 +150,9 @@ pub fn Inventory.mark(edit self, number: Number, status: Status) fails NotHeld {
 pub fn Inventory.unmark(edit self, number: Number, status: Status) fails NotHeld {
   claim fails == not (old self).holds(block_of(number))
   claim if fails NotHeld { block } { block == block_of(number) }
-  claim if succeeds {
-    not @has(number, status) and differs_only_at(old self, self, number, status)
-  }
-
-  claim same_centers(old self, self) and same_forecasts(old self, self)
-  claim same_reservations(old self, self)
   claim if fails { identical(self, old self) }
+  claim if succeeds { not @has(number, status) }
+  claim changes_only(old self, self, [:status(number, status)])
 
   @set(number, status, false)
 }
@@ -284,31 +280,11 @@ pub spec fn Inventory.has_at(self, id: BlockId, offset: Int, status: Status) -> 
   0 <= offset < 1000 and @has(Number(1000 * Int(id) + offset), status)
 }
 
-// Both inventories hold the same blocks, and agree on all but this one status of this one number.
-pub spec fn differs_only_at(
-  before: Inventory,
-  after: Inventory,
-  number: Number,
-  status: Status,
-) -> Bool {
-  (every id: BlockId { after.holds(id) == before.holds(id) }) and every other: Number {
-    every other_status: Status {
-      other == number and other_status == status
-        or after.has(other, other_status) == before.has(other, other_status)
-    }
+// The block isn't held, and has no center, no reservation and no number with a status.
+pub spec fn Inventory.has_forgotten(self, id: BlockId) -> Bool {
+  not @holds(id) and @center(id) is none and not @reserved(id) and every number: Number {
+    every status: Status { block_of(number) != id or not @has(number, status) }
   }
-}
-
-// This block is held now. No other has come or gone, and no number, center, forecast or reservation
-// has changed. So if the block is new, it has none of those.
-pub spec fn gains_only(before: Inventory, after: Inventory, id: BlockId) -> Bool {
-  (every other: BlockId { after.holds(other) == (other == id or before.holds(other)) })
-    and same_centers(before, after)
-    and same_forecasts(before, after)
-    and same_reservations(before, after)
-    and every number: Number {
-      every status: Status { after.has(number, status) == before.has(number, status) }
-    }
 }
 
 pub spec fn is_ascending(assessments: [Assessment]) -> Bool {

@@ -28,9 +28,7 @@ pub fn Inventory.set_center(edit self, id: BlockId, center: Str) fails NotHeld |
   claim if fails NotHeld { block } { block == id }
   claim if fails { identical(self, old self) }
   claim if succeeds { @center(id) == center }
-  claim every other: BlockId { other == id or @center(other) == (old self).center(other) }
-  claim same_numbers(old self, self) and same_forecasts(old self, self)
-  claim same_reservations(old self, self)
+  claim changes_only(old self, self, [:center(id)])
 
   proof is_in_stock(self, id)
   proof stock_is_bounded(self, center)
@@ -60,7 +58,7 @@ pub fn Inventory.set_forecast(edit self, center: Str, forecast: Int)
   claim (fails EmptyName {}) == center.is_empty()
   claim if fails { identical(self, old self) }
   claim if succeeds { @forecast(center) == forecast }
-  claim differs_only_in_forecast(old self, self, center)
+  claim changes_only(old self, self, [:forecast(center)])
 
   if center.is_empty() { fail EmptyName {} }
   @forecasts[center] = Forecast.of(forecast) else fail NegativeForecast { forecast }
@@ -71,7 +69,7 @@ pub fn Inventory.clear_forecast(edit self, center: Str) fails EmptyName {
   claim fails == center.is_empty()
   claim if fails { identical(self, old self) }
   claim if succeeds { @forecast(center) is none }
-  claim differs_only_in_forecast(old self, self, center)
+  claim changes_only(old self, self, [:forecast(center)])
 
   if center.is_empty() { fail EmptyName {} }
   @forecasts.swap_remove(center)
@@ -134,30 +132,6 @@ pub spec fn Inventory.can_lose(self, center: Text, blocks: Int, spare: Int) -> B
   @forecast(center) is some(needed)
     and @blocks_in(center) - blocks >= 1
     and @spare_in(center) - spare >= needed
-}
-
-// Both inventories hold the same blocks, and agree on every status of every number.
-pub spec fn same_numbers(before: Inventory, after: Inventory) -> Bool {
-  (every id: BlockId { after.holds(id) == before.holds(id) }) and every number: Number {
-    every status: Status { after.has(number, status) == before.has(number, status) }
-  }
-}
-
-pub spec fn same_centers(before: Inventory, after: Inventory) -> Bool {
-  every id: BlockId { after.center(id) == before.center(id) }
-}
-
-pub spec fn same_forecasts(before: Inventory, after: Inventory) -> Bool {
-  every center: Text { after.forecast(center) == before.forecast(center) }
-}
-
-pub spec fn differs_only_in_forecast(before: Inventory, after: Inventory, center: Text) -> Bool {
-  same_numbers(before, after)
-    and same_centers(before, after)
-    and same_reservations(before, after)
-    and every other: Text {
-      other == center or after.forecast(other) == before.forecast(other)
-    }
 }
 
 // These describe the running totals. Importers aren't given proofs/, so nothing that a type's claim

@@ -30,8 +30,9 @@ pub fn Inventory.take_back(edit self, id: BlockId) fails NotDonated {
   claim succeeds == (old self).is_donated(id)
   claim if fails NotDonated { block } { block == id }
   claim if fails { identical(self, old self) }
-  claim if succeeds { gains_only(old self, self, id) }
-  claim not @is_donated(id) and same_other_donations(old self, self, id)
+  claim if succeeds { @holds(id) }
+  claim not @is_donated(id)
+  claim changes_only(old self, self, [:held(id), :donation(id)])
 
   if not @is_donated(id) { fail NotDonated { block: id } }
   @donated.swap_remove(id)
@@ -42,13 +43,3 @@ pub fn Inventory.take_back(edit self, id: BlockId) fails NotDonated {
 
 // The two lists that the block's donation gave, or none if it isn't donated.
 pub spec fn Inventory.donation(self, id: BlockId) -> Handover? { @donated.get(id) }
-
-pub spec fn same_donations(before: Inventory, after: Inventory) -> Bool {
-  every id: BlockId { after.donation(id) == before.donation(id) }
-}
-
-pub spec fn same_other_donations(before: Inventory, after: Inventory, id: BlockId) -> Bool {
-  every other: BlockId {
-    other == id or after.donation(other) == before.donation(other)
-  }
-}

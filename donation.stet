@@ -58,13 +58,14 @@ pub fn Inventory.donate(edit self, id: BlockId) -> Handover fails Refusal {
 
   claim if fails { identical(self, old self) }
   claim if succeeds {
-    (old self).is_handover_of(id, result) and lacks_only(old self, self, id)
+    (old self).is_handover_of(id, result) and @donation(id) == result
   }
 
-  claim if succeeds { totals_lack_only(old self, self, id) }
   claim if succeeds {
-    @donation(id) == result and same_other_donations(old self, self, id)
+    @has_forgotten(id) and totals_fall_by_block(old self, self, id)
   }
+
+  claim changes_only(old self, self, [:whole_block(id), :donation(id)])
 
   holding = @blocks.get(id) else fail Refusal { block: id, reason: :not_held }
   assessment = @assess_held(id, holding.block)
@@ -146,22 +147,8 @@ pub spec fn Inventory.is_first_reason(self, id: BlockId, reason: Reason) -> Bool
   reason is :reserved and @reserved(id)
 }
 
-// One block and its records have gone, and nothing else has changed.
-pub spec fn lacks_only(before: Inventory, after: Inventory, id: BlockId) -> Bool {
-  (every other: BlockId {
-    after.holds(other) == (other != id and before.holds(other))
-      and after.center(other) == if other == id { none } else { before.center(other) }
-      and after.reserved(other) == (other != id and before.reserved(other))
-  })
-    and same_forecasts(before, after)
-    and every number: Number {
-      every status: Status {
-        after.has(number, status) == (block_of(number) != id and before.has(number, status))
-      }
-    }
-}
-
-pub spec fn totals_lack_only(before: Inventory, after: Inventory, id: BlockId) -> Bool {
+// The block's center has lost one block and that block's spare numbers, and other centers nothing.
+pub spec fn totals_fall_by_block(before: Inventory, after: Inventory, id: BlockId) -> Bool {
   every center: Text {
     (blocks, spare) = if before.center(id) == center {
       (1, before.spare_numbers(id))

@@ -4,8 +4,8 @@
 part proofs/following
 
 import ./blockdonation {
-  Assessment, BlockId, CenterProposal, Inventory, Number, Refusal, Status, is_tried_before,
-  lacks_only, lists, totals_lack_only,
+  Assessment, BlockId, CenterProposal, Inventory, Number, Refusal, Status, changes_only,
+  is_tried_before, lists, totals_fall_by_block,
 }
 
 // The figures are spelled out, so that a slip in the package's limit can't change them too.

@@ -15,7 +15,7 @@ pub fn Inventory.reserve(edit self, id: BlockId) fails NotHeld {
   claim if fails NotHeld { block } { block == id }
   claim if fails { identical(self, old self) }
   claim if succeeds { @reserved(id) }
-  claim differs_only_in_reservation(old self, self, id)
+  claim changes_only(old self, self, [:reservation(id)])
 
   edit holding = @blocks.get(id) else fail NotHeld { block: id }
   holding.is_reserved = true
@@ -27,7 +27,7 @@ pub fn Inventory.release(edit self, id: BlockId) fails NotHeld {
   claim if fails NotHeld { block } { block == id }
   claim if fails { identical(self, old self) }
   claim if succeeds { not @reserved(id) }
-  claim differs_only_in_reservation(old self, self, id)
+  claim changes_only(old self, self, [:reservation(id)])
 
   edit holding = @blocks.get(id) else fail NotHeld { block: id }
   holding.is_reserved = false
@@ -48,21 +48,8 @@ pub spec fn Inventory.reserved(self, id: BlockId) -> Bool {
   @blocks.get(id) is some(holding) and holding.is_reserved
 }
 
-pub spec fn same_reservations(before: Inventory, after: Inventory) -> Bool {
-  every id: BlockId { after.reserved(id) == before.reserved(id) }
-}
-
 pub spec fn keeps_reservations(before: Inventory, after: Inventory) -> Bool {
   every id: BlockId {
     if before.reserved(id) { after.holds(id) and after.reserved(id) }
   }
-}
-
-pub spec fn differs_only_in_reservation(before: Inventory, after: Inventory, id: BlockId) -> Bool {
-  same_numbers(before, after)
-    and same_centers(before, after)
-    and same_forecasts(before, after)
-    and every other: BlockId {
-      other == id or after.reserved(other) == before.reserved(other)
-    }
 }

@@ -87,7 +87,7 @@ proof fn totals_follow_stock(before: Inventory, after: Inventory, id: BlockId) {
   require before.center(id) is some(center)
     and counted(before.stocks, center).blocks > 1
     and changes_by(before.stocks, after.stocks, center, -1, -before.spare_numbers(id))
-  claim totals_lack_only(before, after, id)
+  claim totals_fall_by_block(before, after, id)
 
   prove every name: Text {
     has_exact_stock(before, name) and has_exact_stock(after, name)

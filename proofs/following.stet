@@ -94,8 +94,8 @@ proof fn one_more_gone(
   require 0 <= at < order.size,
     has_donated(start, before, order[..at]),
     before.holds(order[at].block)
-  require lacks_only(before, after, order[at].block),
-    totals_lack_only(before, after, order[at].block)
+  require after.has_forgotten(order[at].block), totals_fall_by_block(before, after, order[at].block)
+  require changes_only(before, after, [:whole_block(order[at].block), :donation(order[at].block)])
   claim has_donated(start, after, order[..at + 1])
 
   prove every id: BlockId { id == order[at].block or is_unchanged(before, after, id) } by {
@@ -104,7 +104,8 @@ proof fn one_more_gone(
 }
 
 proof fn others_are_unchanged(before: Inventory, after: Inventory, gone: BlockId, id: BlockId) {
-  require lacks_only(before, after, gone), id != gone
+  require changes_only(before, after, [:whole_block(gone), :donation(gone)])
+  require id != gone
   claim is_unchanged(before, after, id)
 
   prove every offset: Int {
