@@ -59,7 +59,9 @@ pub fn Block.aging_count(self) -> Int {
 
 // A spare number has no status, so it could go to a new customer.
 pub fn Block.is_spare(self, offset: Offset) -> Bool {
-  not (@has(offset, :assigned) or @has(offset, :ported_out) or @has(offset, :aging))
+  claim result == not (@has(offset, :assigned) or @has(offset, :ported_out) or @has(offset, :aging))
+
+  @slices[offset / slice_size].spare().has(offset % slice_size)
 }
 
 pub fn Block.spare_count(self) -> Size {

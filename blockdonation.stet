@@ -7,8 +7,8 @@ must be proved
 must not panic
 must terminate
 
-part centers, changes, donated, donation, proposal, reservations
-part proofs/blockdonation, proofs/centers, proofs/proposal
+part centers, changes, donated, donation, proposal, reservations, totals
+part proofs/blockdonation, proofs/proposal, proofs/totals
 
 import ./block as thousand { Block, Offset, block_size }
 
@@ -33,7 +33,7 @@ pub type Status = thousand.Status
 pub type Inventory {
   blocks: Map<BlockId, Holding>,
   forecasts: Map<Text, Forecast>,
-  stocks: Map<Text, Stock>,  // Running totals, so that a donation needn't recount its center.
+  stocks: Map<Text, Stock>,         // Each center's running totals, which totals.stet keeps right.
   donated: Map<BlockId, Handover>,  // What each donation gave.
 }
   claim every center: Text { is_counted(@stocks, @blocks, center) }
@@ -119,13 +119,7 @@ pub fn Inventory.remove_block(edit self, id: BlockId) fails NotHeld | Reserved {
 
   holding = @blocks.get(id) else fail NotHeld { block: id }
   if holding.is_reserved { fail Reserved { block: id } }
-
-  proof is_in_stock(self, id)
-  if holding.center is some(center) {
-    take_from_stock(edit @stocks, center, holding.block.spare_count())
-  }
-
-  @blocks.swap_remove(id)
+  @drop_block(id)
 }
 
 // A number in a block that isn't held has no status.
@@ -143,7 +137,7 @@ pub fn Inventory.mark(edit self, number: Number, status: Status) fails NotHeld {
   claim if succeeds { @has(number, status) }
   claim changes_only(old self, self, [:status(number, status)])
 
-  @set(number, status, true)
+  @set_status(number, status, true)
 }
 
 // Takes a status from a number, if it has it, and leaves its other statuses alone.
@@ -154,28 +148,7 @@ pub fn Inventory.unmark(edit self, number: Number, status: Status) fails NotHeld
   claim if succeeds { not @has(number, status) }
   claim changes_only(old self, self, [:status(number, status)])
 
-  @set(number, status, false)
-}
-
-fn Inventory.set(edit self, number: Number, status: Status, is_set: Bool) {
-  id = block_of(number)
-  proof is_in_stock(self, id)
-
-  // Adding the block here could offer the pool a block that belongs to another carrier.
-  edit holding = @blocks.get(id) else fail NotHeld { block: id }
-  offset = offset_of(number)
-  center = holding.center else {
-    holding.block.set(offset, status, is_set)
-    return
-  }
-
-  spec before = holding.block
-  was_spare = holding.block.is_spare(offset)
-  holding.block.set(offset, status, is_set)
-  proof spare_changes_at(before, holding.block, offset, block_size)
-  if holding.block.is_spare(offset) != was_spare {
-    @stocks[center].spare += if was_spare { -1 } else { 1 }
-  }
+  @set_status(number, status, false)
 }
 
 // Counts one block's contamination, and what stands in the way of returning it.

@@ -5,9 +5,6 @@ part of blockdonation
 // How many spare numbers a center must keep.
 type Forecast = Int where it >= 0
 
-// How many blocks a center has, and how many spare numbers are in them.
-type Stock { blocks: Size = 0, spare: Size = 0 }
-
 // The call was given the empty text as a center's name.
 pub data EmptyName {}
 
@@ -30,15 +27,9 @@ pub fn Inventory.set_center(edit self, id: BlockId, center: Str) fails NotHeld |
   claim if succeeds { @center(id) == center }
   claim changes_only(old self, self, [:center(id)])
 
-  proof is_in_stock(self, id)
-  proof stock_is_bounded(self, center)
-  edit holding = @blocks.get(id) else fail NotHeld { block: id }
-  if center.is_empty() { fail EmptyName {} }
-
-  spare = holding.block.spare_count()
-  if holding.center is some(previous) { take_from_stock(edit @stocks, previous, spare) }
-  add_to_stock(edit @stocks, center, spare)
-  holding.center = center
+  // A block that isn't held is reported before an empty name.
+  if center.is_empty() and @holds(id) { fail EmptyName {} }
+  @move_block(id, center)
 }
 
 // Returns none for a block that hasn't been put in a center.
@@ -73,28 +64,6 @@ pub fn Inventory.clear_forecast(edit self, center: Str) fails EmptyName {
 
   if center.is_empty() { fail EmptyName {} }
   @forecasts.swap_remove(center)
-}
-
-// These two count a block in and out of its center. They're given its count and not the block,
-// since an importer's `must not panic` can't rely on a `proved require` that calls our own code.
-
-fn add_to_stock(edit stocks: Map<Text, Stock>, center: Str, spare: Size) {
-  proved require is_bounded(counted(stocks, center)) and spare <= block_size
-  claim changes_by(old stocks, stocks, center, 1, spare)
-
-  edit stock = stocks.get_or_insert(center, Stock {})
-  stock.blocks += 1
-  stock.spare += spare
-}
-
-fn take_from_stock(edit stocks: Map<Text, Stock>, center: Str, spare: Size) {
-  proved require stocks.get(center) is some(held) and held.blocks >= 1 and held.spare >= spare
-  claim changes_by(old stocks, stocks, center, -1, -spare)
-
-  edit stock = stocks[center]
-  stock.blocks -= 1
-  stock.spare -= spare
-  if stock.blocks == 0 { stocks.swap_remove(center) }  // Only a center with a block has an entry.
 }
 
 // The claims about centers are written in terms of these definitions.
@@ -132,40 +101,4 @@ pub spec fn Inventory.can_lose(self, center: Text, blocks: Int, spare: Int) -> B
   @forecast(center) is some(needed)
     and @blocks_in(center) - blocks >= 1
     and @spare_in(center) - spare >= needed
-}
-
-// These describe the running totals. Importers aren't given proofs/, so nothing that a type's claim
-// or a `proved require` uses can go there.
-
-spec fn is_counted(stocks: Map<Text, Stock>, blocks: Map<BlockId, Holding>, center: Text) -> Bool {
-  if stocks.get(center) is some(stock) {
-    stock.blocks > 0
-      and stock.blocks == recount_blocks(blocks, center)
-      and stock.spare == recount_spare(blocks, center)
-  } else {
-    recount_blocks(blocks, center) == 0 and recount_spare(blocks, center) == 0
-  }
-}
-
-spec fn counted(stocks: Map<Text, Stock>, center: Text) -> Stock {
-  stocks.get(center) else Stock {}
-}
-
-spec fn recount_blocks(blocks: Map<BlockId, Holding>, center: Text) -> Int {
-  blocks.entry_list().count(entry => entry.value.center == center)
-}
-
-spec fn recount_spare(blocks: Map<BlockId, Holding>, center: Text) -> Int {
-  claim 0 <= result <= block_size * recount_blocks(blocks, center)
-
-  blocks.entry_list().sum(entry => spare_for(entry.value, center))
-}
-
-spec fn spare_for(holding: Holding, center: Text) -> Int {
-  if holding.center == center { holding.block.spare_below(block_size) } else { 0 }
-}
-
-// A Map has fewer than 2^32 entries, so the totals are far from overflowing.
-spec fn is_bounded(stock: Stock) -> Bool {
-  stock.blocks <= 1 << 32 and stock.spare <= block_size << 32
 }

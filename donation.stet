@@ -79,16 +79,16 @@ pub fn Inventory.donate(edit self, id: BlockId) -> Handover fails Refusal {
   stock = @stocks[center]
   if stock.blocks == 1 { fail Refusal { block: id, reason: :last_block } }
 
-  spare = holding.block.spare_count()
-  left = stock.spare - spare
+  // None of the block's numbers is in aging, so all that don't contaminate it are spare.
+  proof the_rest_are_spare(self, id)
+  left = stock.spare - (block_size - assessment.contamination)
   if left < forecast { fail Refusal { block: id, reason: :short(forecast - left) } }
 
-  // A proposal keeps a reserved block, and no kept block may follow the picks to the pool.
+  // This comes last, so that `:reserved` tells the caller that releasing the block is enough.
   if holding.is_reserved { fail Refusal { block: id, reason: :reserved } }
 
   handover = handover_of(id, holding.block)
-  take_from_stock(edit @stocks, center, spare)
-  @blocks.swap_remove(id)
+  @drop_block(id)
   @donated[id] = handover
   prove every name: Text { is_counted(@stocks, @blocks, name) }
   proof totals_follow_stock(old self, self, id)

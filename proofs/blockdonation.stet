@@ -51,3 +51,8 @@ spec fn lists_offsets(
           == (is_done and block.has(offset, :assigned) and not block.has(offset, :ported_out))
     }
 }
+
+proof fn the_rest_are_spare(inventory: Inventory, id: BlockId) {
+  require inventory.aging_numbers(id) == 0
+  claim inventory.spare_numbers(id) == 1000 - inventory.contaminating_numbers(id)
+}
