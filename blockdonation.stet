@@ -7,7 +7,7 @@ must be proved
 must not panic
 must terminate
 
-part centers, changes, donated, donation, proposal, reservations, totals
+part centers, changes, donate, handover, pool, proposal, reservations, totals
 part proofs/blockdonation, proofs/proposal, proofs/totals
 
 import ./block as thousand { Block, Offset, block_size }
@@ -41,7 +41,7 @@ pub type Inventory {
   // A block that has gone to the pool isn't held, and its donation stands until it's taken back.
   claim every id: BlockId { not (@donated.has(id) and @blocks.has(id)) }
   claim every pub method except [donate, take_back] {
-    every id: BlockId { @donation(id) == (old self).donation(id) }
+    every id: BlockId { @handover_given(id) == (old self).handover_given(id) }
   }
 
   // A reserved block stays held and reserved until it's released.

@@ -35,7 +35,7 @@ pub spec fn changes_only(before: Inventory, after: Inventory, pieces: [Piece]) -
       pieces.has(:forecast(name)) or after.forecast(name) == before.forecast(name)
     })
     and every id: BlockId {
-      pieces.has(:donation(id)) or after.donation(id) == before.donation(id)
+      pieces.has(:donation(id)) or after.handover_given(id) == before.handover_given(id)
     }
 }
 

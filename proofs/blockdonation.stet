@@ -33,25 +33,6 @@ proof fn zero_means_no_aging(inventory: Inventory, id: BlockId) {
   }
 }
 
-// The two lists are complete for the block's numbers before `end`.
-spec fn lists_offsets(
-  id: BlockId,
-  block: Block,
-  ported_out: [Number],
-  port_back: [Number],
-  end: Int,
-) -> Bool {
-  ported_out.strictly_sorted((a, b) => a < b)
-    and port_back.strictly_sorted((a, b) => a < b)
-    and every number: Number {
-      offset = offset_of(number)
-      is_done = block_of(number) == id and offset < end
-      ported_out.has(number) == (is_done and block.has(offset, :ported_out))
-        and port_back.has(number)
-          == (is_done and block.has(offset, :assigned) and not block.has(offset, :ported_out))
-    }
-}
-
 proof fn the_rest_are_spare(inventory: Inventory, id: BlockId) {
   require inventory.aging_numbers(id) == 0
   claim inventory.spare_numbers(id) == 1000 - inventory.contaminating_numbers(id)

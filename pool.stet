@@ -1,4 +1,4 @@
-// What's remembered of the blocks that have gone to the pool.
+// The blocks that have gone to the pool: asking whether one has, and taking it back.
 
 part of blockdonation
 
@@ -18,7 +18,7 @@ NotDonated is Shown {
 
 // Whether the block was donated through this inventory, and hasn't been taken back since.
 pub fn Inventory.is_donated(self, id: BlockId) -> Bool {
-  claim result == (@donation(id) is not none)
+  claim result == (@handover_given(id) is not none)
   claim if result { not @holds(id) }
 
   @donated.has(id)
@@ -38,8 +38,3 @@ pub fn Inventory.take_back(edit self, id: BlockId) fails NotDonated {
   @donated.swap_remove(id)
   @blocks[id] = Holding { block: Block.new() }
 }
-
-// The claims about donated blocks are written in terms of these definitions.
-
-// The two lists that the block's donation gave, or none if it isn't donated.
-pub spec fn Inventory.donation(self, id: BlockId) -> Handover? { @donated.get(id) }

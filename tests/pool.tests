@@ -1,7 +1,7 @@
 // What the inventory remembers of a block that has gone to the pool.
 
 import blockdonation { BlockId, Donated, Handover, Inventory, NotDonated, NotHeld, Refusal }
-import ./helpers { albany, expect_refused, ids, mark_run, numbers, only_center }
+import ./helpers { albany, expect_refused, ids, numbers, only_center }
 
 expect "{Donated { block: 518_555_2 }}" == "block 5185552 can't be added: it was donated"
 expect "{NotDonated { block: 518_555_2 }}" == "block 5185552 can't be taken back: it isn't donated"
@@ -117,29 +117,4 @@ test "a block whose donation was refused isn't donated" {
   inventory.add_block(518_555_2)
   expect inventory.center_of(518_555_2) == "ALBANY"
   expect inventory.assess(518_555_2).contamination == 90
-}
-
-test "a donated block's lists are those that its donation gave, until it's taken back" {
-  given = Handover {
-    ported_out: numbers(518_555_2085, 518_555_2094),
-    port_back: numbers(518_555_2000, 518_555_2084),
-  }
-
-  var inventory = albany()
-  inventory.set_forecast("ALBANY", 1000)
-  mark_run(edit inventory, 518_555_2, 85, 10, :ported_out)
-  expect inventory.donate(518_555_2) == given
-  expect inventory.handover(518_555_2) == given
-
-  expect inventory.add_block(518_555_2) fails Donated { block: 518_555_2 }
-  expect inventory.handover(518_555_2) == given
-
-  inventory.set_forecast("ALBANY", 0)
-  _ = inventory.donate(518_555_1)
-  expect inventory.handover(518_555_2) == given
-  expect inventory.handover(518_555_1)
-    == Handover { ported_out: [], port_back: numbers(518_555_1000, 518_555_1089) }
-
-  inventory.take_back(518_555_2)
-  expect inventory.handover(518_555_2) == Handover { ported_out: [], port_back: [] }
 }

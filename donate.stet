@@ -1,12 +1,6 @@
-// Returning one block to the pool.
+// The call that returns one block to the pool, and its reasons for refusing.
 
 part of blockdonation
-
-// A block's numbers that are in use. Both lists are in ascending order.
-pub data Handover {
-  ported_out: List<Number>,
-  port_back: List<Number>,  // Assigned but not ported out, so they must come back to the carrier.
-}
 
 // A donation that was refused.
 pub data Refusal { block: BlockId, reason: Reason }
@@ -58,7 +52,7 @@ pub fn Inventory.donate(edit self, id: BlockId) -> Handover fails Refusal {
 
   claim if fails { identical(self, old self) }
   claim if succeeds {
-    (old self).is_handover_of(id, result) and @donation(id) == result
+    (old self).is_handover_of(id, result) and @handover_given(id) == result
   }
 
   claim if succeeds {
@@ -93,35 +87,6 @@ pub fn Inventory.donate(edit self, id: BlockId) -> Handover fails Refusal {
   prove every name: Text { is_counted(@stocks, @blocks, name) }
   proof totals_follow_stock(old self, self, id)
   handover
-}
-
-// Lists the numbers to hand over with a block, whether or not it could be donated. For a donated
-// block, they're those that its donation gave.
-pub fn Inventory.handover(self, id: BlockId) -> Handover fails NotHeld {
-  claim succeeds == (@holds(id) or @is_donated(id))
-  claim if fails NotHeld { block } { block == id }
-  claim if succeeds {
-    if @holds(id) { @is_handover_of(id, result) } else { @donation(id) == result }
-  }
-
-  if @donated.get(id) is some(given) { return given }
-  holding = @blocks.get(id) else fail NotHeld { block: id }
-  handover_of(id, holding.block)
-}
-
-fn handover_of(id: BlockId, block: Block) -> Handover {
-  claim lists_offsets(id, block, result.ported_out, result.port_back, block_size)
-
-  offsets = block.contaminating_offsets()
-  var ported_out = List<Number>(), port_back = List<Number>()
-  for at, offset in offsets {
-    invariant lists_offsets(id, block, ported_out, port_back, offsets.get(at) else block_size)
-
-    number = Number(Int(id) * block_size + offset)
-    if block.has(offset, :ported_out) { ported_out.push(number) } else { port_back.push(number) }
-  }
-
-  Handover { ported_out, port_back }
 }
 
 // The claims above are written in terms of these definitions.
@@ -159,15 +124,4 @@ pub spec fn totals_fall_by_block(before: Inventory, after: Inventory, id: BlockI
     after.blocks_in(center) == before.blocks_in(center) - blocks
       and after.spare_in(center) == before.spare_in(center) - spare
   }
-}
-
-pub spec fn Inventory.is_handover_of(self, id: BlockId, handover: Handover) -> Bool {
-  handover.ported_out.strictly_sorted((a, b) => a < b)
-    and handover.port_back.strictly_sorted((a, b) => a < b)
-    and every number: Number {
-      is_ported_out = block_of(number) == id and @has(number, :ported_out)
-      is_assigned = block_of(number) == id and @has(number, :assigned)
-      handover.ported_out.has(number) == is_ported_out
-        and handover.port_back.has(number) == (is_assigned and not is_ported_out)
-    }
 }
