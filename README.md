@@ -21,8 +21,8 @@ fn main() {
     Console.print("{offer.block} qualifies: contamination {offer.contamination}")
   }
 
-  for kept in plan.withheld {
-    Console.print("keep {kept.block}: {kept.excess} over the limit, {kept.aging} in aging")
+  for it in plan.withheld {
+    Console.print("{it.block} is withheld: {it.excess} over the limit, {it.aging} in aging")
   }
 
   inventory.set_center(212_555_4, "NEW YORK")
@@ -44,7 +44,7 @@ fn main() {
 That prints:
 
     2125554 qualifies: contamination 2
-    keep 2125555: 0 over the limit, 1 in aging
+    2125555 is withheld: 0 over the limit, 1 in aging
     NEW YORK: 1997 spare, 999 after donating
     donated 2125554: 1 ported out
     port back 2125554322

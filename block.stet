@@ -106,7 +106,7 @@ fn Hundred.bitmap(self, status: Status) -> edit Bitmap {
 // The claims compare the bit counts with these, which ask about one number at a time.
 
 pub spec fn Block.contaminating_below(self, end: Int) -> Int {
-  range_list(0, end).count(offset => @holds(offset, :assigned) or @holds(offset, :ported_out))
+  range_list(0, end).count(offset => @has_at(offset, :assigned) or @has_at(offset, :ported_out))
 }
 
 pub spec fn Block.lists_contaminating(self, offsets: [Offset], end: Int) -> Bool {
@@ -116,13 +116,14 @@ pub spec fn Block.lists_contaminating(self, offsets: [Offset], end: Int) -> Bool
 }
 
 pub spec fn Block.aging_below(self, end: Int) -> Int {
-  range_list(0, end).count(offset => @holds(offset, :aging))
+  range_list(0, end).count(offset => @has_at(offset, :aging))
 }
 
 pub spec fn Block.spare_below(self, end: Int) -> Int {
   range_list(0, end).count(offset => 0 <= offset < block_size and @is_spare(offset))
 }
 
-pub spec fn Block.holds(self, offset: Int, status: Status) -> Bool {
+// This is `has` for any Int, and is false outside the block.
+pub spec fn Block.has_at(self, offset: Int, status: Status) -> Bool {
   0 <= offset < block_size and @has(offset, status)
 }

@@ -8,7 +8,7 @@ must not panic
 must terminate
 
 part centers, changes, donate, handover, pool, proposal, reservations, totals
-part proofs/blockdonation, proofs/proposal, proofs/totals
+part proofs/counts, proofs/proposal, proofs/totals
 
 import ./block as thousand { Block, Offset, block_size }
 
@@ -36,7 +36,7 @@ pub type Inventory {
   stocks: Map<Text, Stock>,         // Each center's running totals, which totals.stet keeps right.
   donated: Map<BlockId, Handover>,  // What each donation gave.
 }
-  claim every center: Text { is_counted(@stocks, @blocks, center) }
+  claim every center: Text { stock_matches_recount(@stocks, @blocks, center) }
 
   // A block that has gone to the pool isn't held, and its donation stands until it's taken back.
   claim every id: BlockId { not (@donated.has(id) and @blocks.has(id)) }
@@ -64,7 +64,8 @@ pub data Plan {
   withheld: List<Assessment>,  // The blocks that are over the limit, or have numbers in aging.
 }
 
-// The call was about a block that hasn't been added to the inventory, or a number in one.
+// The call was about a block that the carrier doesn't hold, or a number in one. The block was never
+// added, or it has been removed or donated.
 pub data NotHeld { block: BlockId }
 
 NotHeld is Shown {
@@ -190,24 +191,26 @@ pub fn Inventory.plan(self) -> Plan {
   claim every offer in result.offered { @has_no_aging(offer.block) }
 
   // No block is withheld without a reason, and none is left out.
-  claim every kept in result.withheld {
-    @holds(kept.block)
-      and (@contaminating_numbers(kept.block) > 100 or @aging_numbers(kept.block) > 0)
+  claim every it in result.withheld {
+    @holds(it.block) and (@contaminating_numbers(it.block) > 100 or @aging_numbers(it.block) > 0)
   }
 
   claim every id: BlockId {
-    if @holds(id) { lists(result.offered, id) or lists(result.withheld, id) }
+    if @holds(id) {
+      includes_block(result.offered, id) or includes_block(result.withheld, id)
+    }
   }
 
   // The counts are exact, and no block is listed twice.
   claim every offer in result.offered { @is_described_by(offer) }
-  claim every kept in result.withheld { @is_described_by(kept) }
+  claim every it in result.withheld { @is_described_by(it) }
   claim is_ascending(result.offered) and is_ascending(result.withheld)
 
   var offered = List<Assessment>(), withheld = List<Assessment>()
   for id, holding in @blocks {
     invariant every done: BlockId {
-      (lists(offered, done) or lists(withheld, done)) == (@holds(done) and not _rest.has(done))
+      (includes_block(offered, done) or includes_block(withheld, done))
+        == (@holds(done) and not _rest.has(done))
     }
 
     invariant offered.all_distinct(it => it.block) and withheld.all_distinct(it => it.block)
@@ -264,6 +267,6 @@ pub spec fn is_ascending(assessments: [Assessment]) -> Bool {
   every i in 1..assessments.size { assessments[i - 1].block < assessments[i].block }
 }
 
-pub spec fn lists(assessments: [Assessment], id: BlockId) -> Bool {
+pub spec fn includes_block(assessments: [Assessment], id: BlockId) -> Bool {
   any assessment in assessments { assessment.block == id }
 }

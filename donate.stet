@@ -84,7 +84,7 @@ pub fn Inventory.donate(edit self, id: BlockId) -> Handover fails Refusal {
   handover = handover_of(id, holding.block)
   @drop_block(id)
   @donated[id] = handover
-  prove every name: Text { is_counted(@stocks, @blocks, name) }
+  prove every name: Text { stock_matches_recount(@stocks, @blocks, name) }
   proof totals_follow_stock(old self, self, id)
   handover
 }

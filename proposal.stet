@@ -29,7 +29,7 @@ pub fn Inventory.propose(self) -> Proposal {
     every pick in center.picked { not @reserved(pick.block) }
   }
 
-  claim every center in result.centers { @is_right(center) }
+  claim every center in result.centers { @meets_proposal_rules(center) }
   claim every name: Text {
     result.centers.any(it => it.name == name) == @knows_center(name)
   }
@@ -50,8 +50,8 @@ pub fn Inventory.propose(self) -> Proposal {
 }
 
 fn Inventory.propose_for(self, name: Str, candidates: [Candidate]) -> CenterProposal {
-  proved require @are_candidates(name, candidates)
-  claim result.name == name and @is_right(result)
+  proved require @are_all_candidates(name, candidates)
+  claim result.name == name and @meets_proposal_rules(result)
 
   forecast = @forecasts.get(name)
   stock = @stocks.get(name) else Stock {}
@@ -111,11 +111,11 @@ fn Inventory.center_names(self) -> List<Text> {
 }
 
 fn Inventory.candidates_by_center(self) -> Map<Text, List<Candidate>> {
-  claim every name: Text { @are_candidates(name, result.get(name) else []) }
+  claim every name: Text { @are_all_candidates(name, result.get(name) else []) }
 
   var candidates = Map<Text, List<Candidate>>()
   for id, holding in @blocks {
-    invariant every name: Text { @are_sound(name, candidates.get(name) else []) }
+    invariant every name: Text { @are_distinct_candidates(name, candidates.get(name) else []) }
     invariant every name: Text {
       every done: BlockId {
         names_block(candidates.get(name) else [], done)
@@ -142,7 +142,8 @@ fn Inventory.unplaced(self) -> List<Assessment> {
   var unplaced = List<Assessment>()
   for id, holding in @blocks {
     invariant every done: BlockId {
-      lists(unplaced, done) == (@holds(done) and @center(done) is none and not _rest.has(done))
+      includes_block(unplaced, done)
+        == (@holds(done) and @center(done) is none and not _rest.has(done))
     }
 
     invariant unplaced.all_distinct(it => it.block)
@@ -156,7 +157,8 @@ fn Inventory.unplaced(self) -> List<Assessment> {
 
 // The claims above are written in terms of these definitions.
 
-pub spec fn Inventory.is_right(self, center: CenterProposal) -> Bool {
+// This is the proposal that the rules give for the center: its figures, its blocks and its picks.
+pub spec fn Inventory.meets_proposal_rules(self, center: CenterProposal) -> Bool {
   @has_exact_figures(center)
     and @lists_qualifying(center)
     and @follows_the_rule(center.name, center.picked, center.kept)
@@ -190,7 +192,7 @@ pub spec fn Inventory.lists_qualifying(self, center: CenterProposal) -> Bool {
     and (every it in center.kept { @is_candidate(center.name, it) })
     and every id: BlockId {
       if @center(id) == center.name and @qualifies(id) {
-        lists(center.picked, id) != lists(center.kept, id)
+        includes_block(center.picked, id) != includes_block(center.kept, id)
       }
     }
 }
@@ -230,20 +232,21 @@ pub spec fn Inventory.lists_unplaced(self, assessments: [Assessment]) -> Bool {
   is_ascending(assessments)
     and (every it in assessments { @is_described_by(it) })
     and every id: BlockId {
-      lists(assessments, id) == (@holds(id) and @center(id) is none)
+      includes_block(assessments, id) == (@holds(id) and @center(id) is none)
     }
 }
 
 // `propose_for` requires these, so they can't go in proofs/, which importers aren't given.
 
 // These are all of the center's qualifying blocks, each just once.
-spec fn Inventory.are_candidates(self, center: Text, candidates: [Candidate]) -> Bool {
-  @are_sound(center, candidates) and every id: BlockId {
+spec fn Inventory.are_all_candidates(self, center: Text, candidates: [Candidate]) -> Bool {
+  @are_distinct_candidates(center, candidates) and every id: BlockId {
     if @center(id) == center and @qualifies(id) { names_block(candidates, id) }
   }
 }
 
-spec fn Inventory.are_sound(self, center: Text, candidates: [Candidate]) -> Bool {
+// Each of these is a qualifying block of the center, described exactly, and none comes twice.
+spec fn Inventory.are_distinct_candidates(self, center: Text, candidates: [Candidate]) -> Bool {
   candidates.all_distinct(it => it.assessment.block) and every it in candidates {
     @is_candidate(center, it.assessment)
       and it.spare == @spare_numbers(it.assessment.block)

@@ -5,7 +5,7 @@ part proofs/following
 
 import ./blockdonation {
   Assessment, BlockId, CenterProposal, Inventory, Number, Refusal, Status, changes_only,
-  is_tried_before, lists, totals_fall_by_block,
+  includes_block, is_tried_before, totals_fall_by_block,
 }
 
 // The figures are spelled out, so that a slip in the package's limit can't change them too.
@@ -47,8 +47,8 @@ pub fn hold_afresh(edit inventory: Inventory, id: BlockId) {
 pub proof fn a_block_is_offered_exactly_when_it_qualifies(inventory: Inventory, id: BlockId) {
   spec qualifies = inventory.contaminating_numbers(id) <= 100 and inventory.aging_numbers(id) == 0
 
-  claim lists(inventory.plan().offered, id) == (inventory.holds(id) and qualifies)
-  claim lists(inventory.plan().withheld, id) == (inventory.holds(id) and not qualifies)
+  claim includes_block(inventory.plan().offered, id) == (inventory.holds(id) and qualifies)
+  claim includes_block(inventory.plan().withheld, id) == (inventory.holds(id) and not qualifies)
 }
 
 // A planner who checks one block gets the same answer as one who reads the whole plan.

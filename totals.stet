@@ -50,9 +50,9 @@ fn Inventory.drop_block(edit self, id: BlockId) {
 // `must not panic` can't rely on a `proved require` that calls our own code.
 inline fn adjust_stock(edit stocks: Map<Text, Stock>, center: Str, blocks: Int, spare: Int) {
   proved require -1 <= blocks <= 1 and -block_size <= spare <= block_size
-  proved require is_bounded(counted(stocks, center))
+  proved require is_bounded(stock_of(stocks, center))
   proved require if stocks.get(center) is some(held) { held.blocks >= 1 } else { blocks == 1 }
-  proved require counted(stocks, center).spare + spare >= 0
+  proved require stock_of(stocks, center).spare + spare >= 0
   claim changes_by(old stocks, stocks, center, blocks, spare)
 
   // A center has an entry only while it has a block.
@@ -65,7 +65,11 @@ inline fn adjust_stock(edit stocks: Map<Text, Stock>, center: Str, blocks: Int, 
 // These describe the running totals. Importers aren't given proofs/, so nothing that a type's claim
 // or a `proved require` uses can go there.
 
-spec fn is_counted(stocks: Map<Text, Stock>, blocks: Map<BlockId, Holding>, center: Text) -> Bool {
+spec fn stock_matches_recount(
+  stocks: Map<Text, Stock>,
+  blocks: Map<BlockId, Holding>,
+  center: Text,
+) -> Bool {
   if stocks.get(center) is some(stock) {
     stock.blocks > 0
       and stock.blocks == recount_blocks(blocks, center)
@@ -75,7 +79,7 @@ spec fn is_counted(stocks: Map<Text, Stock>, blocks: Map<BlockId, Holding>, cent
   }
 }
 
-spec fn counted(stocks: Map<Text, Stock>, center: Text) -> Stock {
+spec fn stock_of(stocks: Map<Text, Stock>, center: Text) -> Stock {
   stocks.get(center) else Stock {}
 }
 

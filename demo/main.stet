@@ -41,8 +41,8 @@ fn main() {
     }
   }
 
-  for kept in inventory.plan().withheld {
-    obstacles = "{kept.excess} over the limit, {kept.aging} in aging"
-    Console.print("keep   {kept.block}: contamination {kept.contamination}, {obstacles}")
+  for withheld in inventory.plan().withheld {
+    obstacles = "{withheld.excess} over the limit, {withheld.aging} in aging"
+    Console.print("keep   {withheld.block}: contamination {withheld.contamination}, {obstacles}")
   }
 }

@@ -19,7 +19,7 @@ spec fn is_unchanged(before: Inventory, after: Inventory, id: BlockId) -> Bool {
 
 spec fn has_donated(start: Inventory, now: Inventory, gone: [Assessment]) -> Bool {
   (every id: BlockId {
-    if lists(gone, id) { not now.holds(id) } else { is_unchanged(start, now, id) }
+    if includes_block(gone, id) { not now.holds(id) } else { is_unchanged(start, now, id) }
   })
     and every name: Text {
       now.forecast(name) == start.forecast(name)
@@ -40,7 +40,7 @@ proof fn picks_add_up(
   center: CenterProposal,
 ) {
   require has_each_pick_once(order, centers), centers.has(center)
-  require every it in centers { start.is_right(it) }
+  require every it in centers { start.meets_proposal_rules(it) }
   require centers.strictly_sorted((a, b) => a.name < b.name)
   claim ends_as_proposed(start, order, center)
 
@@ -69,14 +69,17 @@ proof fn next_can_go(
   require 0 <= at < order.size,
     has_donated(start, now, order[..at]),
     has_each_pick_once(order, centers)
-  require every it in centers { start.is_right(it) and ends_as_proposed(start, order, it) }
+  require every it in centers {
+    start.meets_proposal_rules(it) and ends_as_proposed(start, order, it)
+  }
+
   claim now.can_donate(order[at].block)
 
   pick = order[at]
   center = centers.first_where(it => it.picked.has(pick)) else return
 
   // The pick hasn't gone yet, so it's still as the proposal found it.
-  prove not lists(order[..at], pick.block)
+  prove not includes_block(order[..at], pick.block)
   prove start.is_candidate(center.name, pick) and not start.reserved(pick.block)
   prove is_unchanged(start, now, pick.block)
   prove blocks_from(start, center.name, order[..at + 1]) <= blocks_from(start, center.name, order)
@@ -123,7 +126,7 @@ proof fn kept_must_stay(
   kept: Assessment,
 ) {
   require has_donated(start, now, order),
-    start.is_right(center),
+    start.meets_proposal_rules(center),
     ends_as_proposed(start, order, center)
   require center.kept.has(kept)
   claim not now.can_donate(kept.block)

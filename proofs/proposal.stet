@@ -3,7 +3,7 @@
 part of blockdonation
 
 spec fn Inventory.is_queue(self, center: Text, queue: [Candidate]) -> Bool {
-  @are_candidates(center, queue)
+  @are_all_candidates(center, queue)
     and queue.strictly_sorted((a, b) => is_tried_before(a.assessment, b.assessment))
 }
 
@@ -31,7 +31,8 @@ spec fn shares_out(
     and comes_from(queue, count, picked)
     and comes_from(queue, count, kept)
     and every i in 0..count {
-      lists(picked, queue[i].assessment.block) != lists(kept, queue[i].assessment.block)
+      includes_block(picked, queue[i].assessment.block)
+        != includes_block(kept, queue[i].assessment.block)
     }
 }
 
@@ -47,7 +48,7 @@ proof fn queue_is_in_turn(
   candidates: [Candidate],
   queue: [Candidate],
 ) {
-  require inventory.are_candidates(center, candidates), is_permutation(queue, candidates)
+  require inventory.are_all_candidates(center, candidates), is_permutation(queue, candidates)
   require queue.sorted((a, b) => is_tried_before(a.assessment, b.assessment))
   claim inventory.is_queue(center, queue) and inventory.has_tried(center, queue, 0, [], [])
 }
@@ -136,6 +137,7 @@ proof fn order_of_id_is_harmless(
   prove shares_out(queue, queue.size, picked, kept)
     and inventory.follows_the_rule(center.name, picked, kept)
   prove every id: BlockId {
-    lists(center.picked, id) == lists(picked, id) and lists(center.kept, id) == lists(kept, id)
+    includes_block(center.picked, id) == includes_block(picked, id)
+      and includes_block(center.kept, id) == includes_block(kept, id)
   }
 }

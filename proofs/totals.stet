@@ -9,7 +9,7 @@ spec fn changes_by(
   blocks: Int,
   spare: Int,
 ) -> Bool {
-  was = counted(before, center)
+  was = stock_of(before, center)
   (every other: Text { other == center or after.get(other) == before.get(other) })
     and after.has(center) == (was.blocks + blocks != 0)
     and if after.get(center) is some(stock) {
@@ -18,7 +18,7 @@ spec fn changes_by(
 }
 
 proof fn stock_is_bounded(inventory: Inventory, center: Text) {
-  claim is_bounded(counted(inventory.stocks, center))
+  claim is_bounded(stock_of(inventory.stocks, center))
 }
 
 proof fn is_in_stock(inventory: Inventory, id: BlockId) {
@@ -60,13 +60,8 @@ proof fn spare_changes_at(before: Block, after: Block, offset: Offset, end: Int)
   if end > 0 { spare_changes_at(before, after, offset, end - 1) }
 }
 
-proof fn spare_agrees(inventory: Inventory, id: BlockId, block: Block) {
-  require inventory.blocks.get(id)?.block == block
-  claim inventory.spare_numbers(id) == block.spare_below(block_size)
-}
-
 spec fn has_exact_stock(inventory: Inventory, center: Text) -> Bool {
-  stock = counted(inventory.stocks, center)
+  stock = stock_of(inventory.stocks, center)
   stock.blocks == inventory.blocks_in(center) and stock.spare == inventory.spare_in(center)
 }
 
@@ -74,7 +69,7 @@ proof fn stock_is_exact(inventory: Inventory, center: Text) {
   claim has_exact_stock(inventory, center)
   claim inventory.stocks.has(center) == (inventory.blocks_in(center) > 0)
 
-  prove is_counted(inventory.stocks, inventory.blocks, center)
+  prove stock_matches_recount(inventory.stocks, inventory.blocks, center)
   prove every entry in inventory.blocks.entry_list() {
     inventory.center(entry.key) == entry.value.center
       and inventory.spare_numbers(entry.key) == entry.value.block.spare_below(block_size)
@@ -85,7 +80,7 @@ proof fn stock_is_exact(inventory: Inventory, center: Text) {
 
 proof fn totals_follow_stock(before: Inventory, after: Inventory, id: BlockId) {
   require before.center(id) is some(center)
-    and counted(before.stocks, center).blocks > 1
+    and stock_of(before.stocks, center).blocks > 1
     and changes_by(before.stocks, after.stocks, center, -1, -before.spare_numbers(id))
   claim totals_fall_by_block(before, after, id)
 

@@ -9,9 +9,14 @@ proof fn counts_agree(inventory: Inventory, id: BlockId, block: Block) {
 
   prove every offset in 0..block_size {
     every status: Status {
-      inventory.has_at(id, offset, status) == block.holds(offset, status)
+      inventory.has_at(id, offset, status) == block.has_at(offset, status)
     }
   }
+}
+
+proof fn spare_agrees(inventory: Inventory, id: BlockId, block: Block) {
+  require inventory.blocks.get(id)?.block == block
+  claim inventory.spare_numbers(id) == block.spare_below(block_size)
 }
 
 proof fn aging_is_counted(inventory: Inventory, number: Number) {
