@@ -1,8 +1,17 @@
 # blockdonation
 
-A Stet package that tracks a carrier's telephone numbers, and works out which thousand-blocks it may return to the pool. A block qualifies if at most 100 of its numbers are assigned or ported out, and none is in aging. Numbers can only be used in their own rate center, so the package also picks the blocks that each center can spare, and checks each one again as it's donated.
+This Stet package helps a telephone carrier to give back numbers that it doesn't need. You tell it which numbers the carrier holds and which are in use. It tells you which can go back, checks each return as you make it, and lists the customers' numbers that are affected.
 
-Add it to your project with `stet add PATH/TO/THIS/FOLDER telecom/blockdonation`, and then:
+## The words that it uses
+- Numbers are issued to a carrier in **thousand-blocks**, or blocks for short. A block is the thousand numbers that differ only in their last three digits.
+- An administrator issues blocks from a **pool** that all carriers share. To **donate** a block is to return it to that pool.
+- A number is **assigned** if it has been given to a customer. It's **ported out** if its customer has taken it to another carrier. It's in **aging** while it rests between one customer and the next. A number that's none of these is **spare**.
+- A block's **contamination** is how many of its numbers are assigned or ported out. A block **qualifies** for donation if that's at most 100, and none of its numbers is in aging.
+- A donated block may still have some of the carrier's customers in it. The carrier has to **port back** their numbers, which means moving them back to its own network, or they lose service.
+- A **rate center**, or center for short, is the area in which a block's numbers can be used. Its **forecast** is how many spare numbers the carrier must keep there.
+
+## Choosing and donating blocks
+Add the package to your project with `stet add PATH/TO/THIS/FOLDER telecom/blockdonation`. Then put this in src/main.stet, and run it with `stet run`. It records two blocks, asks `plan` which of them qualify, asks `propose` which their center can spare, and donates those.
 
 ```stet
 import telecom/blockdonation { Inventory }
@@ -49,7 +58,17 @@ That prints:
     donated 2125554: 1 ported out
     port back 2125554322
 
-[demo/main.stet](demo/main.stet) is a longer program to start from.
+## Running the demo and the checks
+[demo/main.stet](demo/main.stet) is a longer program to start from. Run these commands in this folder.
+
+| Command | What it does |
+|-|-|
+| `stet run demo/main.stet` | It runs the demo, which donates two blocks and says why two others don't qualify. |
+| `stet test` | It runs the tests, in a few seconds. |
+| `stet prove --thorough` | It proves the claims, which are the rules that are written in the code. |
+| `stet test --thorough --scripts` | It runs the tests on more inputs, and the scripts in test/, in a few minutes. |
+
+A change has to pass the last two.
 
 ## Calls
 A `Number` is a telephone number's digits, and a `BlockId` is all but the last three of them. `block_of(number)` gives a number's block. To check an Int from outside, use `Number.of(n)` or `BlockId.of(n)`, which return none if it's negative or too long (a number has up to 18 digits, and a block id up to 15). Leading zeros aren't kept.
@@ -62,7 +81,7 @@ A `Number` is a telephone number's digits, and a `BlockId` is all but the last t
 | `mark(number, status)`, `unmark(number, status)` | Sets or clears `:assigned`, `:ported_out` or `:aging`, and leaves the other two alone. Doing it twice is the same as once. |
 | `has(number, status)` | Says whether the number has that status. |
 | `assess(id)` | Returns one block's `Assessment`. |
-| `plan()` | Returns every block's `Assessment`, in the lists `offered` and `withheld`, each in order of block id. It takes no notice of centers or reservations. |
+| `plan()` | Returns every block's `Assessment`, in the lists `offered` and `withheld`, each in order of block id. It takes no notice of centers or reservations, and changes nothing. |
 | `set_center(id, name)`, `center_of(id)` | Puts a block in a rate center or moves it, and says where it is, if anywhere. A name is any text but the empty one, compared exactly. |
 | `set_forecast(name, count)`, `clear_forecast(name)` | Sets or clears how many spare numbers a center must keep. A forecast lasts whether or not its center has blocks. |
 | `reserve(id)`, `release(id)`, `is_reserved(id)` | Reserves a block so that it isn't picked, donated or removed, releases it, and says whether it's reserved. It needn't qualify or have a center. Doing either twice is the same as once, and only releasing a block ends its reservation. |
@@ -85,7 +104,7 @@ A plan or a proposal doesn't follow later changes, so return blocks by `donate`.
 - **That a block was donated some other way.** An inventory knows only the donations made through it. A new one, as after a restart, knows of none, so it will add a block that has gone, and doesn't have that block's lists.
 
 ### The proposal
-A center's *spare* numbers are those in its blocks, qualifying or not, that aren't assigned, ported out or in aging. In each center, `propose` tries the qualifying blocks, least contaminated first, and the highest id first among equals. It picks a block if the center, without that block and those already picked, would still have a block and its forecast in spare numbers. Otherwise it keeps that block and tries the next. A center with no forecast has nothing picked.
+A center's spare numbers are those in all of its blocks, whether or not the blocks qualify. In each center, `propose` tries the qualifying blocks, least contaminated first, and the highest id first among equals. It picks a block if the center, without that block and those already picked, would still have a block and its forecast in spare numbers. Otherwise it keeps that block and tries the next. A center with no forecast has nothing picked.
 
 A reserved block is never picked, so it's kept if it qualifies. It still counts as one of its center's blocks, and its spare numbers still count towards the forecast.
 
@@ -112,15 +131,15 @@ A `Proposal` has `centers`, with a `CenterProposal` for each center that has a b
 | `:reserved` | It's reserved, and could go if it were released. |
 
 ## What's proved
-These hold for every inventory.
+Stet's prover has checked that these rules hold for every inventory, and not just for those that a test tries.
 
-The plan:
+### The plan
 - An offered block is one that the carrier holds. At most 100 of its numbers are assigned or ported out, and none is in aging.
 - The plan lists every held block exactly once, in order of id, and no other block. A block is offered if it qualifies, even if it's reserved, and withheld if it doesn't.
 - A contamination count is exactly how many of the block's thousand numbers are assigned or ported out, counting a number once if it's both. The excess and the aging count are exact too.
 - `assess` gives the same `Assessment` as the plan, and `is_eligible()` is true of it exactly when the plan offers the block.
 
-Proposing and donating:
+### Proposing and donating
 - No block is picked or donated unless it qualifies, and its center is left with at least one block and its forecast in spare numbers.
 - A reserved block is never picked, donated or removed, and only releasing it ends its reservation.
 - A proposal picks and lists exactly the blocks that [The proposal](#the-proposal) describes. It lists the right centers, every list is in order, and its figures are exact.
@@ -129,40 +148,40 @@ Proposing and donating:
 - A donation that succeeds leaves that block donated and not held, and changes nothing else.
 - The `ported_out` and `port_back` lists from `donate`, and from `handover` for a held block, have exactly the right numbers, in ascending order.
 
-After a donation:
+### After a donation
 - A donated block is never held again unless it's taken back. Until then, `handover` gives the two lists that its donation gave.
 - `is_donated` is true of exactly the blocks that `donate` has let go, and that haven't been taken back since.
 - Taking a block back leaves it held as a new block and no longer donated, and changes nothing else.
 
-Keeping records:
+### Keeping records
 - A new block has no marked numbers, no center and no reservation, even if it was held before. Adding a block that's already held changes nothing. Adding or removing a block leaves the others as they were.
 - Marking or unmarking changes that one status of that one number, and nothing else.
 - Setting a block's center, or setting or clearing a center's forecast, changes that and nothing else.
 - Reserving or releasing a block changes only whether that block is reserved, which `is_reserved` reports.
 
-Failures and limits:
+### Failures and limits
 - Calls other than `donate` fail only with `NotHeld`, `Donated`, `NotDonated`, `Reserved`, `EmptyName` or `NegativeForecast`, and exactly when [Calls](#calls) says. The first four name the block that was asked about, or that the number is in.
 - A refused call changes nothing.
 - `Number.of` accepts exactly 0 to 999,999,999,999,999,999, and `BlockId.of` exactly 0 to 999,999,999,999,999. `block_of` drops a number's last three digits.
 - Every call of the package ends, and none panics.
 
-The claims are below the type `Inventory`, at the top of each function, and in [proved.stet](proved.stet).
+The claims are below the type `Inventory`, at the top of each function, and in [proved.stet](proved.stet). Where a rule says that nothing else changes, [changes.stet](changes.stet) defines what that covers.
 
 ### Where the proofs stop
-They're about what you've recorded. Nothing checks that a number was really issued, that a forecast is realistic, or that the inventory matches the carrier's own records (see [What the package can't tell](#what-the-package-cant-tell)).
+The proofs are about what you've recorded. Nothing checks that a number was really issued, that a forecast is realistic, or that the inventory matches the carrier's own records (see [What the package can't tell](#what-the-package-cant-tell)).
 
 The proofs don't cover running out of memory or how long a call takes, and they assume the claims of Stet's standard library.
 
 ### Checked at run time
 If your own code converts an Int with `Number(n)` or `BlockId(n)`, one that's out of range panics there, before it reaches the package. So does passing a value such as `number + 1`, if that's out of range. Use `of` for input.
 
-### Only tested
-- The wording of each failure, the number that a `NegativeForecast` reports, and the demo.
-- That centers are listed by character code. What's proved is that their names are in the order of Stet's `<`.
-- That 100,000 donations, and then a reload of all 200,000 blocks, take seconds at most, from 2,000 centers or from one (test/many_centers.stet).
-- The example above, which test/readme.sh takes from this page and runs in a project of its own.
-- That a program with `must not panic` can make every call and still be released (test/strict_importer.sh).
-- That `stet publish` reports no error, and says that programs that trust the package will assume its claims (test/publish.sh).
-- That passing a `Number` for a `BlockId`, or the reverse, doesn't compile (test/mixed_up_ids.sh). A literal can be either.
+## What's only tested
+- Tests check the wording of each failure, the number that a `NegativeForecast` reports, and what the demo prints.
+- A test checks that centers are listed by character code. What's proved is that their names are in the order of Stet's `<`.
+- Making 100,000 donations and then reloading all 200,000 blocks takes seconds at most, from 2,000 centers or from one (test/many_centers.stet).
+- The example above runs in a project of its own, and prints what's shown (test/readme.sh).
+- A program with `must not panic` can make every call and still be released (test/strict_importer.sh).
+- `stet publish` reports no error, and says that programs that trust the package will assume its claims (test/publish.sh).
+- Passing a `Number` for a `BlockId`, or the reverse, doesn't compile (test/mixed_up_ids.sh). A literal can be either.
 
 The tests also compare each method with a plain model, for the lowest block ids and the highest, and check the plan for 200,000 blocks. No test checks how much memory a block takes.
