@@ -120,7 +120,10 @@ pub spec fn Block.aging_below(self, end: Int) -> Int {
 }
 
 pub spec fn Block.spare_below(self, end: Int) -> Int {
-  range_list(0, end).count(offset => 0 <= offset < block_size and @is_spare(offset))
+  range_list(0, end).count(
+    offset => 0 <= offset < block_size
+      and not (@has(offset, :assigned) or @has(offset, :ported_out) or @has(offset, :aging))
+  )
 }
 
 // This is `has` for any Int, and is false outside the block.
