@@ -83,6 +83,8 @@ proof fn next_can_go(
   prove start.is_candidate(center.name, pick) and not start.reserved(pick.block)
   prove is_unchanged(start, now, pick.block)
   prove blocks_from(start, center.name, order[..at + 1]) <= blocks_from(start, center.name, order)
+
+  // The picks that are still to come can only take more spare numbers away.
   prove spare_from(start, center.name, order[at + 1..]) >= 0
   prove spare_from(start, center.name, order[..at + 1]) <= spare_from(start, center.name, order)
 }
