@@ -30,6 +30,10 @@ pub fn Block.has(self, offset: Offset, status: Status) -> Bool {
   @slices[offset / slice_size].bitmap(status).has(offset % slice_size)
 }
 
+pub fn Block.has_other_status(self, offset: Offset, status: Status) -> Bool {
+  Status.all.any(other => other != status and @has(offset, other))
+}
+
 pub fn Block.set(edit self, offset: Offset, status: Status, is_set: Bool) {
   claim @has(offset, status) == is_set
   claim every other in 0..block_size {
@@ -59,9 +63,7 @@ pub fn Block.aging_count(self) -> Int {
 
 // A spare number has no status, so it could go to a new customer.
 pub fn Block.is_spare(self, offset: Offset) -> Bool {
-  claim result == not (@has(offset, :assigned) or @has(offset, :ported_out) or @has(offset, :aging))
-
-  @slices[offset / slice_size].spare().has(offset % slice_size)
+  not (@has(offset, :assigned) or @has(offset, :ported_out) or @has(offset, :aging))
 }
 
 pub fn Block.spare_count(self) -> Size {
@@ -120,10 +122,7 @@ pub spec fn Block.aging_below(self, end: Int) -> Int {
 }
 
 pub spec fn Block.spare_below(self, end: Int) -> Int {
-  range_list(0, end).count(
-    offset => 0 <= offset < block_size
-      and not (@has(offset, :assigned) or @has(offset, :ported_out) or @has(offset, :aging))
-  )
+  range_list(0, end).count(offset => 0 <= offset < block_size and @is_spare(offset))
 }
 
 // This is `has` for any Int, and is false outside the block.

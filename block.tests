@@ -28,6 +28,15 @@ test "a number is spare until it has a status, and several statuses count once" 
   expect not block.is_spare(999) and block.spare_count() == 999
 }
 
+test "a number's other statuses leave out the one that's asked about" {
+  given = each(Status.all)
+  asked = each(Status.all)
+  var block = Block.new()
+  block.set(7, given, true)
+  expect block.has_other_status(7, asked) == (asked != given)
+  expect not block.has_other_status(8, asked)
+}
+
 test "all thousand numbers are counted" {
   status = each(Status.all)
   var block = Block.new()

@@ -18,11 +18,14 @@ inline fn Inventory.set_status(edit self, number: Number, status: Status, is_set
   edit holding = @blocks.get(id) else fail NotHeld { block: id }
 
   spec before = holding.block
-  was_spare = holding.block.is_spare(offset)
+  was_set = holding.block.has(offset, status)
   holding.block.set(offset, status, is_set)
   proof spare_changes_at(before, holding.block, offset, block_size)
-  if holding.center is some(center) and holding.block.is_spare(offset) != was_spare {
-    adjust_stock(edit @stocks, center, 0, if was_spare { -1 } else { 1 })
+
+  // A number stops being spare with its first status, and is spare again when it loses its last.
+  center = holding.center else return
+  if was_set != is_set and not holding.block.has_other_status(offset, status) {
+    adjust_stock(edit @stocks, center, 0, if is_set { -1 } else { 1 })
   }
 }
 
